@@ -1,0 +1,69 @@
+// The equirectangular grid, which divides the sphere into one cell for each pixel of the map.
+import ./sphere { Latitude, Longitude, Position, full_turn, half_turn, quarter_turn }
+
+// At this size a cell is two microdegrees across. In a smaller cell, the centre could round to a
+// whole microdegree that belongs to its neighbor.
+pub const max_size = 90_000_000
+
+pub type ImageSize = Int where 1 <= it <= max_size
+
+// Row 0 touches the north pole, and column 0 begins at 180° west.
+pub data Grid { rows: ImageSize }
+pub data Cell { column: Int, row: Int }
+
+pub fn Grid.columns(self) -> Int { 2 * @rows }
+
+pub fn Grid.has(self, cell: Cell) -> Bool {
+  0 <= cell.column < @columns() and 0 <= cell.row < @rows
+}
+
+// Returns the longitude of the column's centre, rounded to the west.
+pub fn Grid.longitude_of(self, column: Int) -> Longitude {
+  require 0 <= column < @columns()
+
+  (2 * column + 1) * half_turn / @columns() - half_turn
+}
+
+// Returns the latitude of the row's centre, rounded to the north.
+pub fn Grid.latitude_of(self, row: Int) -> Latitude {
+  require 0 <= row < @rows
+
+  quarter_turn - (2 * row + 1) * quarter_turn / @rows
+}
+
+// A column includes its western edge.
+pub fn Grid.column_at(self, longitude: Longitude) -> Int {
+  claim 0 <= result < @columns()
+  claim result * full_turn <= (longitude + half_turn) * @columns() < (result + 1) * full_turn
+
+  (longitude + half_turn) * @columns() / full_turn
+}
+
+// A row includes its northern edge, and the last one includes the south pole as well.
+pub fn Grid.row_at(self, latitude: Latitude) -> Int {
+  claim 0 <= result < @rows
+  claim result * half_turn <= (quarter_turn - latitude) * @rows <= (result + 1) * half_turn
+
+  if latitude == -quarter_turn { return @rows - 1 }
+  (quarter_turn - latitude) * @rows / half_turn
+}
+
+pub fn Grid.cell_at(self, position: Position) -> Cell {
+  claim @has(result)
+
+  Cell { column: @column_at(position.longitude), row: @row_at(position.latitude) }
+}
+
+pub fn Grid.centre_of(self, cell: Cell) -> Position {
+  require @has(cell)
+  claim never panics
+  claim @cell_at(result) == cell
+
+  Position { latitude: @latitude_of(cell.row), longitude: @longitude_of(cell.column) }
+}
+
+pub proof fn column_survives_round_trip(grid: Grid, column: Int) {
+  require 0 <= column < grid.columns()
+
+  claim grid.column_at(grid.longitude_of(column)) == column
+}

@@ -1,0 +1,3 @@
+import ./grid
+
+fn main() {}
