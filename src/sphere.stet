@@ -1,4 +1,6 @@
-// Positions on the planet's surface.
+// Positions on the planet's surface, and the points in space that they stand for.
+import vectors { Vec2, Vec3, vec3 }
+import extra/space
 
 // Angles are in microdegrees.
 pub const quarter_turn = 90_000_000
@@ -11,3 +13,18 @@ pub type Latitude = Int where -quarter_turn <= it <= quarter_turn
 pub type Longitude = Int where -half_turn <= it < half_turn
 
 pub data Position { latitude: Latitude, longitude: Longitude }
+
+// A point on the unit sphere. The x axis goes through 0°N 0°E, y through 0°N 90°E, and z through
+// the north pole.
+pub type Point = Vec3<F64>
+
+// Returns the angle's cosine as x, and its sine as y.
+pub fn direction(microdegrees: Int) -> Vec2<F64> {
+  space.direction_from_degrees(F64(microdegrees) / 1e6)
+}
+
+pub fn Position.point(self) -> Point {
+  up = direction(@latitude)
+  around = direction(@longitude)
+  vec3(up.x * around.x, up.x * around.y, up.y)
+}
