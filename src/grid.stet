@@ -62,6 +62,15 @@ pub fn Grid.centre_of(self, cell: Cell) -> Position {
   Position { latitude: @latitude_of(cell.row), longitude: @longitude_of(cell.column) }
 }
 
+// Returns the surface area of each cell in a row, in a unit that depends on the grid. It's rounded
+// up so that every cell counts, and the unit keeps the total of the largest grid within an Int.
+pub fn Grid.cell_area(self, row: Int) -> Size {
+  require 0 <= row < @rows
+
+  area = sphere.direction(@latitude_of(row)).x * F64(1 << 34) / F64(@rows)
+  area.ceil().to_int(1, 1 << 34) else panic("no row is centred on a pole")
+}
+
 pub proof fn column_survives_round_trip(grid: Grid, column: Int) {
   require 0 <= column < grid.columns()
 

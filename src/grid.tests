@@ -23,3 +23,15 @@ test "a column comes back from its longitude, up to the largest size" {
   column = each(0, 1, grid.rows - 1, grid.rows, 2 * grid.rows - 1)
   expect grid.column_at(grid.longitude_of(column)) == column
 }
+
+test "half of the surface is within 30° of the equator" {
+  grid = Grid { rows: each(6, 600, 60_000) }
+  areas = List.filled_by(grid.rows, row => grid.cell_area(row))
+  tropics = areas[grid.rows / 3..2 * grid.rows / 3].sum()
+  expect (F64(tropics) / F64(areas.sum()) - 0.5).abs() < 1e-5
+}
+
+test "the cells at the poles have some area, and the total fits an Int" (grid: Grid) {
+  expect grid.cell_area(0) > 0 and grid.cell_area(grid.rows - 1) > 0
+  expect grid.cell_area(grid.rows / 2).checked_mul(grid.rows * grid.columns()) is not none
+}

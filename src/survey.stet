@@ -1,0 +1,61 @@
+// Measures how much of the surface lies at each height, to find the level that gives a share of it.
+import parallel
+import ./grid { Cell, Grid }
+import ./relief { Relief, height_count }
+
+// A share of the planet's surface is in millionths.
+pub const whole = 1_000_000
+
+pub type Share = Int where 0 <= it <= whole
+
+// The index is a height.
+pub data Survey { areas: List<Size> }
+
+pub fn Survey.of(relief: Relief, grid: Grid) -> Survey {
+  var areas = List<Size>.filled(height_count, 0)
+  for row in 0..grid.rows {
+    heights = parallel.filled_by(grid.columns(), column => relief.height_at(grid.centre_of(Cell {
+      column,
+      row,
+    })))
+
+    cell_area = grid.cell_area(row)
+    for height in heights { areas[height] += cell_area }
+  }
+
+  Survey { areas }
+}
+
+// How far the area at or above a level is from a share of the total, times a million.
+spec fn miss(areas: [Size], level: Int, share: Int) -> Int {
+  require 0 <= level <= areas.size
+
+  (areas[level..].sum() * whole - areas.sum() * share).abs()
+}
+
+// Returns the level at which the ground that's at least that high comes nearest to the share.
+pub fn Survey.level_for(self, share: Share) -> Size {
+  claim result <= @areas.size
+  claim every level in 0..=@areas.size { miss(@areas, result, share) <= miss(@areas, level, share) }
+
+  // An ocean world has no stray island, and a dry world has no stray lake.
+  claim if share == 0 { @areas[result..].sum() == 0 }
+  claim if share == whole { @areas[..result].sum() == 0 }
+
+  wanted = i128(@areas.sum()) * share
+  var best = @areas.size, best_miss = wanted, area_above = 0
+  for level in reverse 0..@areas.size {
+    invariant area_above == @areas[level..].sum()
+    invariant 0 <= best <= @areas.size and best_miss == miss(@areas, best, share)
+    invariant every tried in level..=@areas.size { best_miss <= miss(@areas, tried, share) }
+
+    area_above += @areas[level]
+    level_miss = (i128(area_above) * whole - wanted).abs()
+    if level_miss < best_miss {
+      best = level
+      best_miss = level_miss
+    }
+  }
+
+  best
+}

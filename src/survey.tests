@@ -1,0 +1,29 @@
+import ./sphere
+
+test "the level is the nearest one, whether that gives too much or too little" {
+  survey = Survey { areas: [40, 30, 20, 10] }
+  expect survey.level_for(0) == 4
+  expect survey.level_for(300_000) == 2
+  expect survey.level_for(440_000) == 2
+  expect survey.level_for(460_000) == 1
+  expect survey.level_for(whole) == 0
+}
+
+test "a flat planet is all sea or all land, and all sea on a tie" {
+  survey = Survey { areas: [0, 8, 0] }
+  expect survey.level_for(500_000) == 3
+  expect survey.level_for(500_001) == 1
+}
+
+test "a survey counts each cell once, at its height" (seed: u64) {
+  relief = Relief.new(seed)
+  grid = Grid { rows: 3 }
+  var areas = Survey.of(relief, grid).areas
+  for row, latitude in [60_000_000, 0, -60_000_000] {
+    for longitude in -150_000_000..180_000_000 by 60_000_000 {
+      areas[relief.height_at(sphere.Position { latitude, longitude })] -= grid.cell_area(row)
+    }
+  }
+
+  expect areas.sum() == 0
+}
