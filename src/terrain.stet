@@ -1,0 +1,37 @@
+// The bands of height that the pictures tell apart by color.
+import ./ppm { Color, rgb }
+import ./survey { Share, whole }
+
+type Percent = Int where 0 <= it <= 100
+
+// From highest to lowest. `reach` is how much of the land, or of the sea, is in this band or a
+// higher one. Going by shares gives a planet both beaches and peaks, however much land it has.
+pub table Terrain | is_land: Bool | reach: Percent | color: Color {
+  snow            | true          | 2              | rgb(250, 248, 244)
+  peaks           | true          | 5              | rgb(188, 174, 160)
+  mountains       | true          | 12             | rgb(150, 122, 88)
+  highlands       | true          | 24             | rgb(172, 156, 96)
+  hills           | true          | 42             | rgb(146, 164, 88)
+  plains          | true          | 66             | rgb(102, 148, 72)
+  lowlands        | true          | 93             | rgb(66, 126, 62)
+  beach           | true          | 100            | rgb(222, 208, 150)
+  shallows        | false         | 6              | rgb(86, 164, 200)
+  shelf           | false         | 16             | rgb(52, 126, 180)
+  slope           | false         | 34             | rgb(34, 96, 156)
+  ocean           | false         | 60             | rgb(26, 78, 138)
+  deep            | false         | 84             | rgb(21, 65, 122)
+  abyss           | false         | 100            | rgb(17, 54, 108)
+}
+
+// The coast can be read from the colors alone: the sea is blue, and no land is.
+claim every terrain: Terrain {
+  terrain.is_land == (terrain.color.blue < max(terrain.color.red, terrain.color.green))
+}
+
+// Returns the share of the whole surface that should be in this band or a higher one.
+pub fn Terrain.share_from_top(self, land: Share) -> Share {
+  if @is_land { land * @reach / 100 } else { land + (whole - land) * @reach / 100 }
+}
+
+expect Terrain.beach.share_from_top(300_000) == 300_000
+expect Terrain.abyss.share_from_top(300_000) == whole
