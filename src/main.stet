@@ -1,23 +1,33 @@
 import cli
 import io
+import ./globe { View }
 import ./grid { Grid, ImageSize }
 import ./map
 import ./planet { Planet }
 import ./ppm { Color }
+import ./sphere { Position }
 import ./survey { Share, whole }
 
 type Fraction = F64 where 0.0 <= it <= 1.0, "has to be from 0 to 1"
+type DegreesNorth = F64 where -90.0 <= it <= 90.0, "has to be from -90 to 90"
+type DegreesEast = F64 where -180.0 <= it <= 180.0, "has to be from -180 to 180"
 
-// Makes a planet, and saves map.ppm in FOLDER.
+// Makes a planet, and saves map.ppm and globe.ppm in FOLDER.
 data Options {
   folder: cli.File,
-  seed: u64 = 1,          // which planet to make
-  land: Fraction = 0.3,   // the share of the surface that's land, from 0 to 1
-  size: ImageSize = 512,  // the image's height in pixels. The map is twice as wide
+  seed: u64 = 1,            // which planet to make
+  land: Fraction = 0.3,     // the share of the surface that's land, from 0 to 1
+  size: ImageSize = 512,    // the images' height in pixels. The map is twice as wide
+  lat: DegreesNorth = 0.0,  // the latitude that the globe faces. South is negative
+  lon: DegreesEast = 0.0,   // the longitude that the globe faces. West is negative
 }
 
 Options is cli.Cli {
-  folder as "FOLDER", land as "--land FRACTION", size as "--size PIXELS"
+  folder as "FOLDER",
+  land as "--land FRACTION",
+  size as "--size PIXELS",
+  lat as "--lat DEGREES",
+  lon as "--lon DEGREES"
 }
 
 fn to_share(fraction: Fraction) -> Share {
@@ -39,6 +49,9 @@ fn run(options: Options) {
   grid = Grid { rows: options.size }
   planet = Planet.new(options.seed, to_share(options.land), grid)
   save_image("{folder}/map.ppm", grid.columns(), grid.rows, row => map.draw_row(planet, row))
+
+  view = View.new(Position.from_degrees(options.lat, options.lon), options.size)
+  save_image("{folder}/globe.ppm", view.size, view.size, y => globe.draw_row(planet, view, y))
 }
 
 fn main() -> u8 {

@@ -51,6 +51,48 @@ test "an ocean world has no land, and a dry world has no sea" with scenarios {
   })
 }
 
+// Returns the column and row of the map that a globe pixel shows, or none if it shows space. These
+// are the textbook formulas for the orthographic projection (Snyder, 20-14 and 20-15).
+fn map_pixel_under(x: Int, y: Int, size: Int, lat: F64, lon: F64) -> (Int, Int)? {
+  right = (F64(x) + 0.5) / (F64(size) / 2.0) - 1.0
+  up = 1.0 - (F64(y) + 0.5) / (F64(size) / 2.0)
+  rho = (right * right + up * up).sqrt()
+  if rho > 1.0 { return none }
+
+  facing = lat.to_radians()
+  cos_c = rho.asin().cos()
+  north = (cos_c * facing.sin() + up * facing.cos()).asin()
+  east = lon.to_radians() + right.atan2(cos_c * facing.cos() - up * facing.sin())
+  column = ((east / pi + 1.0) * F64(size)).floor().to_int() else panic("it's finite")
+  row = ((0.5 - north / pi) * F64(size)).floor().to_int() else panic("it's finite")
+  (column.floor_mod(2 * size), row)
+}
+
+test "each globe pixel is black space, or the map pixel that covers its point" with scenarios {
+  (size, lat, lon) = each(
+    (32, 0.0, 0.0),
+    (33, 48.85, 2.35),
+    (32, -33.9, 180.0),
+    (31, 12.0, -179.0),
+    (32, 90.0, 10.0),
+    (32, -90.0, -77.0),
+    (1, 5.0, 5.0),
+  )
+  with_tool(() => {
+    make("out --land 0.5 --size {size} --lat {lat} --lon {lon}")
+    flat = read_image("out/map.ppm", 2 * size, size)
+    round = read_image("out/globe.ppm", size, size)
+    for y in 0..size {
+      for x in 0..size {
+        expect round.at(x, y) == match map_pixel_under(x, y, size, lat, lon) {
+          some((column, row)) => flat.at(column, row)
+          none => ppm.rgb(0, 0, 0)
+        }
+      }
+    }
+  })
+}
+
 test "the seed decides the planet" with scenarios {
   with_tool(() => {
     make("a --seed 5 --size 8")
@@ -69,6 +111,10 @@ test "a value that's out of range is refused by name" with scenarios {
     ("--size", "0"),
     ("--size", "90000001"),
     ("--seed", "-1"),
+    ("--lat", "90.5"),
+    ("--lat", "-91"),
+    ("--lon", "180.5"),
+    ("--lon", "-inf"),
   )
   with_tool(() => {
     outcome = run_command("out {option} {value}")

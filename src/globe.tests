@@ -1,0 +1,38 @@
+fn view_from(latitude: F64, longitude: F64, size: ImageSize) -> View {
+  View.new(Position.from_degrees(latitude, longitude), size)
+}
+
+fn outline(size: ImageSize) -> List<Text> {
+  view = view_from(0.0, 0.0, size)
+  List.filled_by(size, y => {
+    List.filled_by(size, x => if view.position_under(x, y) is none { "." } else { "#" }).join("")
+  })
+}
+
+test "the shapes of small disks" {
+  expect outline(1) == ["#"]
+  expect outline(4) == [".##.", "####", "####", ".##."]
+  expect outline(7) == ["..###..", ".#####.", "#######", "#######", "#######", ".#####.", "..###.."]
+}
+
+test "the middle pixel shows the position that's faced" (facing: Position) {
+  found = View.new(facing, 101).position_under(50, 50) else panic("the middle is on the disk")
+  expect (found.point() - facing.point()).length() < 1e-9
+}
+
+test "north is up and east is to the right" {
+  // These pixels are 4/5 of the radius from the middle, and asin(0.8) is 53.130102°.
+  view = view_from(0.0, 10.0, 5)
+  expect view.position_under(2, 0) == Position.from_degrees(53.130102, 10.0)
+  expect view.position_under(4, 2) == Position.from_degrees(0.0, 63.130102)
+}
+
+test "the top of a northern view shows the far side of the pole" {
+  expect view_from(60.0, 10.0, 5).position_under(2, 0) == Position.from_degrees(66.869898, -170.0)
+}
+
+test "the rim of the largest disk" (facing: Position) {
+  view = View.new(facing, grid.max_size)
+  expect view.position_under(0, grid.max_size / 2) is not none
+  expect view.position_under(grid.max_size - 1, grid.max_size - 1) is none
+}
