@@ -2,6 +2,7 @@ import cli
 import io
 import ./globe { View }
 import ./grid { Grid, ImageSize }
+import ./legend
 import ./map
 import ./planet { Planet }
 import ./ppm { Color }
@@ -12,7 +13,7 @@ type Fraction = F64 where 0.0 <= it <= 1.0, "has to be from 0 to 1"
 type DegreesNorth = F64 where -90.0 <= it <= 90.0, "has to be from -90 to 90"
 type DegreesEast = F64 where -180.0 <= it <= 180.0, "has to be from -180 to 180"
 
-// Makes a planet, and saves map.ppm and globe.ppm in FOLDER.
+// Makes a planet, and saves map.ppm, globe.ppm and legend.txt in FOLDER. It prints the legend too.
 data Options {
   folder: cli.File,
   seed: u64 = 1,            // which planet to make
@@ -47,11 +48,17 @@ fn run(options: Options) {
   io.make_folders(folder)
 
   grid = Grid { rows: options.size }
-  planet = Planet.new(options.seed, to_share(options.land), grid)
+  land = to_share(options.land)
+  planet = Planet.new(options.seed, land, grid)
   save_image("{folder}/map.ppm", grid.columns(), grid.rows, row => map.draw_row(planet, row))
 
-  view = View.new(Position.from_degrees(options.lat, options.lon), options.size)
+  facing = Position.from_degrees(options.lat, options.lon)
+  view = View.new(facing, options.size)
   save_image("{folder}/globe.ppm", view.size, view.size, y => globe.draw_row(planet, view, y))
+
+  text = legend.write(options.seed, land, planet, facing)
+  io.save("{folder}/legend.txt", text)
+  io.write_stdout(text)
 }
 
 fn main() -> u8 {

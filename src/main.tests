@@ -1,6 +1,7 @@
 // These tests run the real main on a simulated machine, and look only at what a user would see.
+import codec
 import math { pi }
-import server/scenarios { CommandResult, read_file_bytes, run_command }
+import server/scenarios { CommandResult, read_file, read_file_bytes, run_command }
 
 fn with_tool(scene: fn()) { scenarios.run(main, autostart: false, scene) }
 
@@ -90,6 +91,49 @@ test "each globe pixel is black space, or the map pixel that covers its point" w
         }
       }
     }
+  })
+}
+
+fn read_legend(folder: Str) -> Text {
+  read_file("{folder}/legend.txt") else panic("the legend is missing")
+}
+
+test "the legend gives the land that the map has, even when that misses the request"
+    with scenarios {
+  size = each(1, 2, 3, 24)
+  with_tool(() => {
+    make("out --land 0.37 --size {size}")
+    reported = read_legend("out").lines()[3].strip_prefix("Land reached    ")?.to_float()
+      else panic("the fourth line has the fraction")
+    expect (read_image("out/map.ppm", 2 * size, size).land_fraction() - reported).abs() < 1e-6
+  })
+}
+
+test "the legend is printed and saved" with scenarios {
+  with_tool(() => {
+    outcome = run_command("out --seed 9 --land 0.4 --size 1 --lat -33.9 --lon 151.2")
+    expect outcome == CommandResult { stdout: read_legend("out") }
+    lines = outcome.stdout.lines()
+    expect lines[..7].join("\n") == """
+      Seed            9
+      Globe faces     33.9 S, 151.2 E
+      Land requested  0.400000
+      Land reached    0.500000
+
+      Colors, from highest to lowest:
+        #faf8f4  land  snow
+      """
+    expect lines.last() == "  #11366c  sea   abyss"
+  })
+}
+
+test "the map uses every color in the legend, and no other" with scenarios {
+  with_tool(() => {
+    make("out --size 24")
+    colors = read_image("out/map.ppm", 48, 24).bytes.chunks(3).map(pixel => "#{codec.hex(pixel)}")
+    listed =
+      read_legend("out").words().filter(word => word.starts_with("#")).map(word => Text(word))
+    expect Set.of(colors) == Set.of(listed)
   })
 }
 

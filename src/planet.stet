@@ -7,6 +7,7 @@ import ./terrain { Terrain }
 
 pub type Planet {
   pub readonly grid: Grid,
+  pub readonly land: Share,  // what was reached, which may differ from what was asked for
   relief: Relief,
   sea_level: Size,     // the lowest height that's land
   floors: List<Size>,  // the lowest height of each Terrain
@@ -16,7 +17,8 @@ pub fn Planet.new(seed: u64, land: Share, grid: Grid) -> Planet {
   relief = Relief.new(seed)
   survey = Survey.of(relief, grid)
   floors = Terrain.all.map(terrain => survey.level_for(terrain.share_from_top(land)))
-  Planet { grid, relief, sea_level: survey.level_for(land), floors }
+  sea_level = survey.level_for(land)
+  Planet { grid, land: survey.share_above(sea_level), relief, sea_level, floors }
 }
 
 // The ground is measured at the centre of the map cell that holds the position. Measuring it at the

@@ -59,3 +59,11 @@ pub fn Survey.level_for(self, share: Share) -> Size {
 
   best
 }
+
+// Returns the share of the surface that's at or above the level, to the nearest millionth.
+pub fn Survey.share_above(self, level: Size) -> Share {
+  require level <= @areas.size
+  claim 2 * miss(@areas, level, result) <= @areas.sum()
+
+  @areas[level..].sum().mul_div(whole, @areas.sum(), :half_up) else panic("a planet has some area")
+}

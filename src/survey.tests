@@ -27,3 +27,8 @@ test "a survey counts each cell once, at its height" (seed: u64) {
 
   expect areas.sum() == 0
 }
+
+test "the share above a level is rounded to the nearest millionth" {
+  survey = Survey { areas: [5, 5, 5] }
+  expect List.filled_by(4, level => survey.share_above(level)) == [whole, 666_667, 333_333, 0]
+}
