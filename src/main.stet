@@ -50,6 +50,12 @@ fn run(options: Options) {
   grid = Grid { rows: options.size }
   land = to_share(options.land)
   planet = Planet.new(options.seed, land, grid)
+
+  // A globe must never lie beside the map of another planet. So runs take turns, and an earlier
+  // run's globe and legend go before its map is replaced, in case this run is cut short.
+  _lock = io.lock("{folder}/")
+  io.remove("{folder}/legend.txt")
+  io.remove("{folder}/globe.ppm")
   save_image("{folder}/map.ppm", grid.columns(), grid.rows, row => map.draw_row(planet, row))
 
   facing = Position.from_degrees(options.lat, options.lon)

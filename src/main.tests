@@ -1,7 +1,7 @@
 // These tests run the real main on a simulated machine, and look only at what a user would see.
 import codec
 import math { pi }
-import server/scenarios { CommandResult, read_file, read_file_bytes, run_command }
+import server/scenarios { CommandResult, check_concurrent, read_file, read_file_bytes, run_command }
 
 fn with_tool(scene: fn()) { scenarios.run(main, autostart: false, scene) }
 
@@ -172,5 +172,25 @@ test "a folder that can't be made is reported" with scenarios {
     scenarios.write_file("taken", "")
     expect run_command("taken --size 2")
       == CommandResult { exit_code: 1, stderr: "planet: \"taken\": it isn't a folder\n" }
+  })
+}
+
+test "two runs into one folder act as if one ran after the other" with scenarios {
+  with_tool(() => check_concurrent("out --seed 1 --size 3", "out --seed 2 --size 3"))
+}
+
+test "a run that's cut short never leaves files of two planets side by side" with scenarios {
+  with_tool(() => {
+    make("out --seed 1 --size 3")
+    make("old --seed 1 --size 3")
+    make("new --seed 2 --size 3")
+    outcome = simulate(() => run_command("out --seed 2 --size 3"))
+
+    names: List<Text> = ["map.ppm", "globe.ppm", "legend.txt"]
+    left = names.filter(name => read_file_bytes("out/{name}") is not none)
+    is_old = left.all(name => read_file_bytes("out/{name}") == read_file_bytes("old/{name}"))
+    is_new = left.all(name => read_file_bytes("out/{name}") == read_file_bytes("new/{name}"))
+    expect is_old or is_new
+    if outcome.exit_code == 0 { expect is_new and left == names }
   })
 }
