@@ -11,13 +11,13 @@ pub const height_count = 65_536
 pub type Height = Int where 0 <= it < height_count
 
 // How far the currents move a point, in planet radii.
-const drift = 0.3
+const drift = 0.16
 
 pub type Relief { continents: Noise, currents: [Noise; 3] }
 
 pub fn Relief.new(seed: u64) -> Relief {
   var rng = random.new(seed)
-  continents = Noise { grid_spacing: 1.1, seed: rng.next(), octaves: 9, gain: 0.56 }
+  continents = Noise { grid_spacing: 1.25, seed: rng.next(), octaves: 10, gain: 0.54 }
   currents = [new_current(rng.next()), new_current(rng.next()), new_current(rng.next())]
   Relief { continents, currents }
 }
