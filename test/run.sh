@@ -1,0 +1,24 @@
+#!/bin/sh
+# Runs the built program, $PROGRAM, at a size for printing. It starts in an empty folder.
+set -eu
+
+"$PROGRAM" worlds/large --seed 42 --land 0.35 --size 2000 --lat 25 --lon -60 > printed
+cd worlds/large
+cmp ../../printed legend.txt
+
+# Each image is a header of 17 bytes, and 3 bytes for each pixel.
+test "$(head -n 2 map.ppm | tail -n 1)" = "4000 2000"
+test "$(wc -c < map.ppm)" -eq $((17 + 3 * 4000 * 2000))
+test "$(head -n 2 globe.ppm | tail -n 1)" = "2000 2000"
+test "$(wc -c < globe.ppm)" -eq $((17 + 3 * 2000 * 2000))
+awk '/^Land reached/ { near = $3 > 0.3499 && $3 < 0.3501 } END { exit !near }' legend.txt
+
+# People keep their seeds, so a change to these sums is a change to everyone's planets.
+test "$(cksum < map.ppm)" = "3652312641 24000017"
+test "$(cksum < globe.ppm)" = "3200811831 12000017"
+
+code=0
+"$PROGRAM" refused --land 30 2> error || code=$?
+test "$code" -eq 2
+grep -qF -- "--land: has to be from 0 to 1" error
+test ! -e refused
