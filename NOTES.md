@@ -18,3 +18,18 @@
    half-pixels, is within the squared disk radius.
 6. The globe faces the latitude and longitude that I chose, with north up and east to the right.
 7. The same options always give me the same files.
+
+## Other rules
+- The size is at most 90,000,000. Beyond that a column is under two microdegrees wide, and rule 4
+  could break.
+- The land fraction is rounded to a millionth, and the view to a microdegree. 180° E is the same view
+  as 180° W, which is what the legend calls it.
+- Sea level is set from the map's own pixels. So a seed has the same ground at every size, but its
+  coast can shift slightly, and a tiny map can miss the requested fraction by a lot.
+- If two sea levels come equally near the request, the one with less land is used.
+- A point on the edge between map pixels belongs to the one to its south and east.
+- Colors go by shares of the land and of the sea, and not by fixed heights or by climate. The highest
+  2% of the land is snow, even on a planet of small islands.
+- The folder is made if it's missing, and its three files are replaced without asking. The earlier
+  globe and legend are removed before the new map is saved, so a run that's cut short may leave only
+  some of the three. A second run into the same folder waits for the first.
