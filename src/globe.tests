@@ -1,3 +1,5 @@
+import ./sphere { Latitude, Longitude }
+
 fn view_from(latitude: F64, longitude: F64, size: ImageSize) -> View {
   View.new(Position.from_degrees(latitude, longitude), size)
 }
@@ -18,6 +20,16 @@ test "the shapes of small disks" {
 test "the middle pixel shows the position that's faced" (facing: Position) {
   found = View.new(facing, 101).position_under(50, 50) else panic("the middle is on the disk")
   expect (found.point() - facing.point()).length() < 1e-9
+}
+
+// The pole's x and y are both zero, and a negative zero there would put it on the date line.
+test "the pole in the middle of a globe is at longitude 0, however the globe is turned" (
+  longitude: Longitude,
+) {
+  pole: Latitude = each(90_000_000, -90_000_000)
+  size: ImageSize = each(1, 33, grid.max_size - 1)
+  view = View.new(Position { latitude: pole, longitude }, size)
+  expect view.position_under(size / 2, size / 2) == Position { latitude: pole, longitude: 0 }
 }
 
 test "north is up and east is to the right" {

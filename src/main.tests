@@ -94,6 +94,19 @@ test "each globe pixel is black space, or the map pixel that covers its point" w
   })
 }
 
+test "a pole in the middle of the globe shows the map pixel just east of longitude 0"
+    with scenarios {
+  (lat, row) = each((90, 0), (-90, 4))
+  with_tool(() => {
+    make("out --seed 3 --size 5 --lat {lat} --lon {each(0, 90, 135, 180, -45, -135)}")
+    flat = read_image("out/map.ppm", 10, 5)
+    middle = read_image("out/globe.ppm", 5, 5).at(2, 2)
+
+    // On this planet, no other pixel of the row has that color.
+    expect List.filled_by(10, x => x).filter(x => flat.at(x, row) == middle) == [5]
+  })
+}
+
 fn read_legend(folder: Str) -> Text {
   read_file("{folder}/legend.txt") else panic("the legend is missing")
 }
