@@ -126,8 +126,7 @@ test "the legend is printed and saved" with scenarios {
   with_tool(() => {
     outcome = run_command("out --seed 9 --land 0.4 --size 1 --lat -33.9 --lon 151.2")
     expect outcome == CommandResult { stdout: read_legend("out") }
-    lines = outcome.stdout.lines()
-    expect lines[..7].join("\n") == """
+    expect outcome.stdout == """
       Seed            9
       Globe faces     33.9 S, 151.2 E
       Land requested  0.400000
@@ -135,8 +134,68 @@ test "the legend is printed and saved" with scenarios {
 
       Colors, from highest to lowest:
         #faf8f4  land  snow
+        #bcaea0  land  peaks
+        #967a58  land  mountains
+        #ac9c60  land  highlands
+        #92a458  land  hills
+        #669448  land  plains
+        #427e3e  land  lowlands
+        #ded096  land  beach
+        #56a4c8  sea   shallows
+        #347eb4  sea   shelf
+        #22609c  sea   slope
+        #1a4e8a  sea   ocean
+        #15417a  sea   deep
+        #11366c  sea   abyss
+
       """
-    expect lines.last() == "  #11366c  sea   abyss"
+  })
+}
+
+// The default size is too slow for these tests, so test/run.sh checks it.
+test "the defaults are seed 1, with 0.3 land, seen from 0 N, 0 E" with scenarios {
+  with_tool(() => {
+    expect run_command("out --size 1").stdout.lines()[..3].join("\n") == """
+      Seed            1
+      Globe faces     0 N, 0 E
+      Land requested  0.300000
+      """
+  })
+}
+
+test "the land fraction is rounded to the nearest millionth" with scenarios {
+  (given, rounded) = each(
+    ("0.0000004", "0.000000"),
+    ("0.0000006", "0.000001"),
+    ("0.1234564", "0.123456"),
+    ("0.1234566", "0.123457"),
+    ("0.9999996", "1.000000"),
+  )
+  with_tool(() => {
+    expect run_command("out --size 1 --land {given}").stdout.lines()[2]
+      == "Land requested  {rounded}"
+  })
+}
+
+// As a float, some of these are a little under their exact value, as 0.000249 is.
+test "every fraction of six places is kept as it is" {
+  for share in 0..=1_000_000 { expect to_share(F64(share) / 1e6) == share }
+}
+
+test "the view is rounded to the nearest microdegree, and 180 E is called 180 W" with scenarios {
+  (lat, lon, faces) = each(
+    ("10.0000004", "20.0000006", "10 N, 20.000001 E"),
+    ("10.0000006", "20.0000004", "10.000001 N, 20 E"),
+    ("-10.0000004", "-20.0000006", "10 S, 20.000001 W"),
+    ("-10.0000006", "-20.0000004", "10.000001 S, 20 W"),
+    ("-0.0000004", "-0.0000004", "0 N, 0 E"),
+    ("90", "180", "90 N, 180 W"),
+    ("-90", "-180", "90 S, 180 W"),
+    ("0", "179.9999996", "0 N, 180 W"),
+  )
+  with_tool(() => {
+    expect run_command("out --size 1 --lat {lat} --lon {lon}").stdout.lines()[1]
+      == "Globe faces     {faces}"
   })
 }
 
@@ -171,6 +230,7 @@ test "a value that's out of range is refused by name" with scenarios {
     ("--lat", "90.5"),
     ("--lat", "-91"),
     ("--lon", "180.5"),
+    ("--lon", "-180.5"),
     ("--lon", "-inf"),
   )
   with_tool(() => {

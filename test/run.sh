@@ -17,6 +17,11 @@ awk '/^Land reached/ { near = $3 > 0.3499 && $3 < 0.3501 } END { exit !near }' l
 test "$(cksum < map.ppm)" = "3652312641 24000017"
 test "$(cksum < globe.ppm)" = "3200811831 12000017"
 
+# The defaults are the ones in README.md.
+"$PROGRAM" plain > /dev/null
+"$PROGRAM" spelled --seed 1 --land 0.3 --size 512 --lat 0 --lon 0 > /dev/null
+diff -r plain spelled
+
 code=0
 "$PROGRAM" refused --land 30 2> error || code=$?
 test "$code" -eq 2
