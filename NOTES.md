@@ -1,7 +1,10 @@
 # Notes
 
 ## Open questions
-None.
+- **Should a planet with almost no land have snow?** Each color's share is worked out from the
+  requested land, and rounded down to a millionth of the surface. So with `--land` below 0.00005,
+  the highest 2% rounds to nothing, and there's no snow. Finer shares would recolor a few pixels of
+  some planets that people already have, against rule 7, so this is left as it was.
 
 ## Rules that must always hold
 1. The globe and the map have the same coastlines: a globe pixel has the color of the map pixel

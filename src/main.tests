@@ -2,6 +2,9 @@
 import codec
 import math { pi }
 import server/scenarios { CommandResult, check_concurrent, read_file, read_file_bytes, run_command }
+import ./grid { Cell }
+import ./relief { Relief }
+import ./terrain { Terrain }
 
 fn with_tool(scene: fn()) { scenarios.run(main, autostart: false, scene) }
 
@@ -21,18 +24,31 @@ fn Image.at(self, x: Int, y: Int) -> Color {
   ppm.rgb(@bytes[start], @bytes[start + 1], @bytes[start + 2])
 }
 
-// Weighs each pixel that isn't blue by the exact area of its band of latitude.
-fn Image.land_fraction(self) -> F64 {
-  var land = 0.0
+// Returns the place of the pixel's color in the legend, from 0 for snow to 13 for the abyss.
+fn Image.band(self, x: Int, y: Int) -> Int {
+  Terrain.all.find_where(terrain => terrain.color == @at(x, y)) else panic("it's in the legend")
+}
+
+fn Image.is_land(self, x: Int, y: Int) -> Bool { @at(x, y).blue < @at(x, y).green }
+
+// Returns the exact share of the sphere that a pixel in this row of a map covers.
+fn Image.pixel_area(self, y: Int) -> F64 {
+  ring = ((pi * F64(y) / F64(@height)).cos() - (pi * F64(y + 1) / F64(@height)).cos()) / 2.0
+  ring / F64(@width)
+}
+
+fn Image.area_where(self, is_counted: fn(Int, Int) -> Bool) -> F64 {
+  var area = 0.0
   for y in 0..@height {
-    band = ((pi * F64(y) / F64(@height)).cos() - (pi * F64(y + 1) / F64(@height)).cos()) / 2.0
     for x in 0..@width {
-      if @at(x, y).blue < @at(x, y).green { land += band / F64(@width) }
+      if is_counted(x, y) { area += @pixel_area(y) }
     }
   }
 
-  land
+  area
 }
+
+fn Image.land_fraction(self) -> F64 { @area_where((x, y) => @is_land(x, y)) }
 
 test "the map has the land that was asked for, by area" with scenarios {
   land = each(0.02, 0.3, 0.5, 0.95)
@@ -50,6 +66,74 @@ test "an ocean world has no land, and a dry world has no sea" with scenarios {
     make("dry --land 1 --size {size}")
     expect read_image("dry/map.ppm", 2 * size, size).land_fraction() > 1.0 - 1e-9
   })
+}
+
+// Returns the share of the surface that each band should cover, together with those above it. The
+// percentages are written out again here, so that a slip in terrain.stet can't change both.
+fn shares_from_top(land: F64) -> List<F64> {
+  of_land = [2.0, 5.0, 12.0, 24.0, 42.0, 66.0, 93.0, 100.0].map(percent => land * percent / 100.0)
+  of_sea = [6.0, 16.0, 34.0, 60.0, 84.0, 100.0].map(percent => (1.0 - land) * percent / 100.0)
+  of_land + of_sea.map(share => land + share)
+}
+
+test "each band has its share of the land or of the sea, and snow has 2% of the land"
+    with scenarios {
+  land = each(0.1, 0.3, 0.8)
+  with_tool(() => {
+    make("out --land {land} --size 48")
+    flat = read_image("out/map.ppm", 96, 48)
+    for band, share in shares_from_top(land) {
+      // That's the area of two pixels, and less than 1% of the land or of the sea.
+      expect (flat.area_where((x, y) => flat.band(x, y) <= band) - share).abs() < 0.0007
+    }
+  })
+}
+
+type SmallSize = Int where 1 <= it <= 10
+data Spot { height: Int, area: F64, band: Int }
+
+test "the bands go by height, and no other level would bring one nearer to its share" (
+  seed: u64,
+  land: Share,
+  size: SmallSize,
+) with scenarios {
+  with_tool(() => {
+    make("out --seed {seed} --land {F64(land) / 1e6} --size {size}")
+    flat = read_image("out/map.ppm", 2 * size, size)
+    ground = Relief.new(seed)
+    var spots = List<Spot>()
+    for row in 0..size {
+      for column in 0..2 * size {
+        height = ground.height_at(Grid { rows: size }.centre_of(Cell { column, row }))
+        spots.push(Spot { height, area: flat.pixel_area(row), band: flat.band(column, row) })
+      }
+    }
+
+    expect spots.all(a => spots.all(b => a.height < b.height or a.band <= b.band))
+
+    // These are all the areas that a level can leave above it.
+    var possible: List<F64> = [0.0]
+    for lowest in spots {
+      possible.push(area_of(spots, spot => spot.height >= lowest.height))
+    }
+
+    for band, share in shares_from_top(F64(land) / 1e6) {
+      // The coast's share is exact. Another band's is rounded down to a millionth, which can make
+      // one level seem a millionth nearer and another a millionth further.
+      slack = 1e-8 + (if band == Int(Terrain.beach) { 0.0 } else { 2e-6 })
+      reached = area_of(spots, spot => spot.band <= band)
+      expect possible.all(area => (reached - share).abs() <= (area - share).abs() + slack)
+    }
+  })
+}
+
+fn area_of(spots: [Spot], is_counted: fn(Spot) -> Bool) -> F64 {
+  var area = 0.0
+  for spot in spots {
+    if is_counted(spot) { area += spot.area }
+  }
+
+  area
 }
 
 // Returns the column and row of the map that a globe pixel shows, or none if it shows space. These
