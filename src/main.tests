@@ -303,6 +303,53 @@ test "the seed decides the planet" with scenarios {
   })
 }
 
+// Each pixel of the small map has the same centre as the middle one of nine in the large map. Their
+// bands can differ, since the levels are set from each map's own pixels, but not their order.
+test "a seed has the same ground at every size" (seed: u64, size: SmallSize) with scenarios {
+  with_tool(() => {
+    make("small --seed {seed} --size {size}")
+    make("large --seed {seed} --size {3 * size}")
+    small = read_image("small/map.ppm", 2 * size, size)
+    large = read_image("large/map.ppm", 6 * size, 3 * size)
+    var bands = Set<(Int, Int)>()
+    for y in 0..size {
+      for x in 0..2 * size {
+        bands.add((small.band(x, y), large.band(3 * x + 1, 3 * y + 1)))
+      }
+    }
+
+    expect bands.all(a => bands.all(b => a.0 >= b.0 or a.1 <= b.1))
+  })
+}
+
+test "the view changes neither the map nor the land in the legend" (
+  seed: u64,
+  lat: DegreesNorth,
+  lon: DegreesEast,
+) with scenarios {
+  with_tool(() => {
+    make("front --seed {seed} --size 8")
+    make("turned --seed {seed} --size 8 --lat {lat} --lon {lon}")
+    expect read_image("turned/map.ppm", 16, 8) == read_image("front/map.ppm", 16, 8)
+    expect read_legend("turned").lines()[2..] == read_legend("front").lines()[2..]
+  })
+}
+
+test "more land never turns a land pixel into sea" (
+  seed: u64,
+  a: Fraction,
+  b: Fraction,
+  size: SmallSize,
+) with scenarios {
+  with_tool(() => {
+    make("less --seed {seed} --size {size} --land {min(a, b)}")
+    make("more --seed {seed} --size {size} --land {max(a, b)}")
+    less = read_image("less/map.ppm", 2 * size, size)
+    more = read_image("more/map.ppm", 2 * size, size)
+    expect less.area_where((x, y) => less.is_land(x, y) and not more.is_land(x, y)) == 0.0
+  })
+}
+
 test "a value that's out of range is refused by name" with scenarios {
   (option, value) = each(
     ("--land", "-0.1"),

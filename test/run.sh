@@ -22,6 +22,13 @@ test "$(cksum < globe.ppm)" = "3200811831 12000017"
 "$PROGRAM" spelled --seed 1 --land 0.3 --size 512 --lat 0 --lon 0 > /dev/null
 diff -r plain spelled
 
+# The files don't depend on how many cores share the work.
+if command -v taskset > /dev/null; then
+  first_core=$(taskset -cp $$ | sed 's/.*: *//; s/[-,].*//')
+  taskset -c "$first_core" "$PROGRAM" one_core > /dev/null
+  diff -r plain one_core
+fi
+
 code=0
 "$PROGRAM" refused --land 30 2> error || code=$?
 test "$code" -eq 2
