@@ -39,6 +39,31 @@ test "north is up and east is to the right" {
   expect view.position_under(4, 2) == Position.from_degrees(0.0, 63.130102)
 }
 
+// These are the textbook formulas from the sphere to the image (Snyder, 20-3 to 20-5), which is the
+// opposite way to the code's.
+test "in any view, a pixel's position is on the near side and projects onto its centre" (
+  facing: Position,
+) {
+  size: ImageSize = each(2, 7, 12)
+  view = View.new(facing, size)
+  tilt = (F64(facing.latitude) / 1e6).to_radians()
+  for y in 0..size {
+    for x in 0..size {
+      position = view.position_under(x, y) else continue
+      north = (F64(position.latitude) / 1e6).to_radians()
+      east = (F64(position.longitude - facing.longitude) / 1e6).to_radians()
+      right = north.cos() * east.sin()
+      up = tilt.cos() * north.sin() - tilt.sin() * north.cos() * east.cos()
+      toward = tilt.sin() * north.sin() + tilt.cos() * north.cos() * east.cos()
+
+      // A microdegree is 1.75e-8 radii.
+      expect (right - (F64(2 * x + 1) / F64(size) - 1.0)).abs() < 1.75e-8
+      expect (up - (1.0 - F64(2 * y + 1) / F64(size))).abs() < 1.75e-8
+      expect toward > 0.0
+    }
+  }
+}
+
 test "the top of a northern view shows the far side of the pole" {
   expect view_from(60.0, 10.0, 5).position_under(2, 0) == Position.from_degrees(66.869898, -170.0)
 }

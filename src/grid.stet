@@ -20,6 +20,7 @@ pub fn Grid.has(self, cell: Cell) -> Bool {
 // Returns the longitude of the column's centre, rounded to the west.
 pub fn Grid.longitude_of(self, column: Int) -> Longitude {
   require 0 <= column < @columns()
+  claim 0 <= (2 * column + 1) * half_turn - (result + half_turn) * @columns() < @columns()
 
   (2 * column + 1) * half_turn / @columns() - half_turn
 }
@@ -27,6 +28,7 @@ pub fn Grid.longitude_of(self, column: Int) -> Longitude {
 // Returns the latitude of the row's centre, rounded to the north.
 pub fn Grid.latitude_of(self, row: Int) -> Latitude {
   require 0 <= row < @rows
+  claim 0 <= (2 * row + 1) * quarter_turn - (quarter_turn - result) * @rows < @rows
 
   quarter_turn - (2 * row + 1) * quarter_turn / @rows
 }
@@ -43,6 +45,7 @@ pub fn Grid.column_at(self, longitude: Longitude) -> Int {
 pub fn Grid.row_at(self, latitude: Latitude) -> Int {
   claim 0 <= result < @rows
   claim result * half_turn <= (quarter_turn - latitude) * @rows <= (result + 1) * half_turn
+  claim (quarter_turn - latitude) * @rows < (result + 1) * half_turn or latitude == -quarter_turn
 
   if latitude == -quarter_turn { return @rows - 1 }
   (quarter_turn - latitude) * @rows / half_turn
