@@ -74,6 +74,26 @@ pub fn Grid.cell_area(self, row: Int) -> Size {
   area.ceil().to_int(1, 1 << 34) else panic("no row is centred on a pole")
 }
 
+// This is for claims, whose sums need a value even from a call that panics. That value is none.
+pub fn Grid.known_area(self, row: Int) -> Size? { @cell_area(row) }
+
+// The area of the cells that count, among the first `columns` of a row.
+pub spec fn Grid.area_in_row(self, row: Int, columns: Int, counts: fn(Cell) -> Bool) -> Int {
+  if not (0 <= row < @rows and 0 < columns <= 2 * @rows) { return 0 }
+
+  area = if counts(Cell { column: columns - 1, row }) { @known_area(row) else 0 } else { 0 }
+  @area_in_row(row, columns - 1, counts) + area
+}
+
+// The area of the cells that count, in the first `rows` rows.
+pub spec fn Grid.area_in_rows(self, rows: Int, counts: fn(Cell) -> Bool) -> Int {
+  if rows <= 0 { return 0 }
+  @area_in_rows(rows - 1, counts) + @area_in_row(rows - 1, 2 * @rows, counts)
+}
+
+// The area of all the cells that count.
+pub spec fn Grid.area_where(self, counts: fn(Cell) -> Bool) -> Int { @area_in_rows(@rows, counts) }
+
 pub proof fn column_survives_round_trip(grid: Grid, column: Int) {
   require 0 <= column < grid.columns()
 

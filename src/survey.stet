@@ -1,7 +1,7 @@
 // Measures how much of the surface lies at each height, to find the level that gives a share of it.
 import parallel
 import ./grid { Cell, Grid }
-import ./relief { Relief, height_count }
+import ./relief { Height, Relief, height_count }
 
 // A share of the planet's surface is in millionths.
 pub const whole = 1_000_000
@@ -11,16 +11,62 @@ pub type Share = Int where 0 <= it <= whole
 // The index is a height.
 pub data Survey { areas: List<Size> }
 
+// The height of a cell's centre, for claims. Like `Grid.known_area`, it's none in place of a panic.
+pub fn known_height(relief: Relief, grid: Grid, cell: Cell) -> Height? {
+  relief.height_at(grid.centre_of(cell))
+}
+
+pub spec fn reaches(relief: Relief, grid: Grid, cell: Cell, level: Int) -> Bool {
+  known_height(relief, grid, cell) is some(height) and height >= level
+}
+
+// The area of the cells whose ground is at least as high as the level.
+pub spec fn area_reaching(relief: Relief, grid: Grid, level: Int) -> Int {
+  grid.area_where(cell => reaches(relief, grid, cell, level))
+}
+
 pub fn Survey.of(relief: Relief, grid: Grid) -> Survey {
+  claim result.areas.size == height_count
+  claim every cell: Cell {
+    if grid.has(cell) { known_height(relief, grid, cell) is not none }
+  }
+
+  // Each cell is counted once, with its own area and at its own height.
+  claim every level in 0..=height_count {
+    result.areas[level..].sum() == area_reaching(relief, grid, level)
+  }
+
   var areas = List<Size>.filled(height_count, 0)
   for row in 0..grid.rows {
+    invariant areas.size == height_count
+    invariant every cell: Cell {
+      if grid.has(cell) and cell.row < row { known_height(relief, grid, cell) is not none }
+    }
+
+    invariant every level in 0..=height_count {
+      areas[level..].sum() == grid.area_in_rows(row, cell => reaches(relief, grid, cell, level))
+    }
+
     heights = parallel.filled_by(grid.columns(), column => relief.height_at(grid.centre_of(Cell {
       column,
       row,
     })))
 
+    prove every column, height in heights {
+      known_height(relief, grid, Cell { column, row }) == height
+    }
+
     cell_area = grid.cell_area(row)
-    for height in heights { areas[height] += cell_area }
+    for column, height in heights {
+      invariant areas.size == height_count
+      invariant every level in 0..=height_count {
+        areas[level..].sum()
+          == grid.area_in_rows(row, cell => reaches(relief, grid, cell, level))
+            + grid.area_in_row(row, column, cell => reaches(relief, grid, cell, level))
+      }
+
+      areas[height] += cell_area
+    }
   }
 
   Survey { areas }
