@@ -1,8 +1,10 @@
 // The flat map of the whole planet, in the equirectangular projection.
 import parallel
-import ./grid { Cell }
-import ./planet { Planet }
+import ./grid { Cell, Grid }
+import ./planet { Planet, same_area_as_land }
 import ./ppm { Color }
+import ./relief { Relief, height_count }
+import ./survey { Share, area_reaching, gap }
 
 pub fn pixel(planet: Planet, cell: Cell) -> Color {
   require planet.grid.has(cell)
@@ -16,4 +18,44 @@ pub fn draw_row(planet: Planet, row: Int) -> List<Color> {
   claim every column, color in result { color == pixel(planet, Cell { column, row }) }
 
   parallel.filled_by(planet.grid.columns(), column => pixel(planet, Cell { column, row }))
+}
+
+// The pixel, for claims. Like `Grid.known_area`, it's none in place of a panic.
+fn known_pixel(planet: Planet, cell: Cell) -> Color? { pixel(planet, cell) }
+
+// Land is read from the color alone, as someone who looks at the map would read it.
+spec fn shows_land(planet: Planet, cell: Cell) -> Bool {
+  known_pixel(planet, cell) is some(color) and color.blue < max(color.red, color.green)
+}
+
+spec fn land_shown(planet: Planet) -> Int {
+  planet.grid.area_where(cell => shows_land(planet, cell))
+}
+
+proof fn map_shows_the_planets_land(planet: Planet) {
+  claim land_shown(planet) == planet.land_area()
+
+  prove every cell: Cell {
+    if planet.grid.has(cell) { shows_land(planet, cell) == planet.is_land(cell) }
+  }
+
+  same_area_as_land(planet, cell => shows_land(planet, cell))
+}
+
+// The planet's land fraction is the share of the map that's land, to the nearest millionth.
+pub proof fn map_has_the_reported_land(planet: Planet) {
+  claim 2 * gap(planet.grid, land_shown(planet), planet.land) <= planet.grid.total_area()
+
+  map_shows_the_planets_land(planet)
+}
+
+// No sea level would bring the map's land nearer to the request.
+pub proof fn map_has_the_nearest_land(seed: u64, request: Share, grid: Grid, level: Int) {
+  require 0 <= level <= height_count
+  claim if Planet.new(seed, request, grid) returns planet {
+    gap(grid, land_shown(planet), request)
+      <= gap(grid, area_reaching(Relief.new(seed), grid, level), request)
+  }
+
+  if Planet.new(seed, request, grid) returns planet { map_shows_the_planets_land(planet) }
 }

@@ -1,8 +1,8 @@
 // A planet, and the one function that says what's at each position on it.
-import ./grid { Grid }
-import ./relief { Height, Relief }
+import ./grid { Cell, Grid }
+import ./relief { Height, Relief, height_count }
 import ./sphere { Position }
-import ./survey { Share, Survey }
+import ./survey { Share, Survey, area_reaching, gap, known_height, miss, reaches }
 import ./terrain { Terrain }
 
 pub type Planet {
@@ -12,18 +12,54 @@ pub type Planet {
   sea_level: Size,     // the lowest height that's land
   floors: List<Size>,  // the lowest height of each Terrain
 }
+  claim @floors.size == Terrain.all.size
+  claim every cell: Cell {
+    if @grid.has(cell) { known_height(@relief, @grid, cell) is not none }
+  }
+
+  // `land` is the share of the surface that's at or above the sea level, to the nearest millionth.
+  claim 2 * gap(@grid, area_reaching(@relief, @grid, @sea_level), @land) <= @grid.total_area()
+
+pub spec fn Planet.is_land(self, cell: Cell) -> Bool { reaches(@relief, @grid, cell, @sea_level) }
+
+pub spec fn Planet.land_area(self) -> Int { area_reaching(@relief, @grid, @sea_level) }
+
+pub proof fn same_area_as_land(planet: Planet, counts: fn(Cell) -> Bool) {
+  require every cell: Cell {
+    if planet.grid.has(cell) { counts(cell) == planet.is_land(cell) }
+  }
+
+  claim planet.grid.area_where(counts) == planet.land_area()
+
+  survey.same_area_as_reaching(planet.relief, planet.grid, planet.sea_level, counts)
+}
 
 pub fn Planet.new(seed: u64, land: Share, grid: Grid) -> Planet {
+  // The ground depends on the seed alone.
+  claim result.grid == grid and identical(result.relief, Relief.new(seed))
+
+  // No sea level comes nearer to the request.
+  claim every level in 0..=height_count {
+    gap(grid, result.land_area(), land)
+      <= gap(grid, area_reaching(result.relief, grid, level), land)
+  }
+
   relief = Relief.new(seed)
   survey = Survey.of(relief, grid)
   floors = Terrain.all.map(terrain => survey.level_for(terrain.share_from_top(land)))
   sea_level = survey.level_for(land)
+  prove every level in 0..=height_count {
+    miss(survey.areas, level, land) == gap(grid, area_reaching(relief, grid, level), land)
+  }
+
   Planet { grid, land: survey.share_above(sea_level), relief, sea_level, floors }
 }
 
 // The ground is measured at the centre of the map cell that holds the position. Measuring it at the
 // position itself would give the globe a slightly different coast from the map's.
 pub fn Planet.terrain_at(self, position: Position) -> Terrain {
+  claim result.is_land == @is_land(@grid.cell_at(position))
+
   @terrain_of(@relief.height_at(@grid.centre_of(@grid.cell_at(position))))
 }
 

@@ -1,6 +1,6 @@
 // Measures how much of the surface lies at each height, to find the level that gives a share of it.
 import parallel
-import ./grid { Cell, Grid }
+import ./grid { Cell, Grid, same_cells_same_area }
 import ./relief { Height, Relief, height_count }
 
 // A share of the planet's surface is in millionths.
@@ -25,6 +25,21 @@ pub spec fn area_reaching(relief: Relief, grid: Grid, level: Int) -> Int {
   grid.area_where(cell => reaches(relief, grid, cell, level))
 }
 
+pub proof fn same_area_as_reaching(
+  relief: Relief,
+  grid: Grid,
+  level: Int,
+  counts: fn(Cell) -> Bool,
+) {
+  require every cell: Cell {
+    if grid.has(cell) { counts(cell) == reaches(relief, grid, cell, level) }
+  }
+
+  claim grid.area_where(counts) == area_reaching(relief, grid, level)
+
+  same_cells_same_area(grid, counts, cell => reaches(relief, grid, cell, level))
+}
+
 pub fn Survey.of(relief: Relief, grid: Grid) -> Survey {
   claim result.areas.size == height_count
   claim every cell: Cell {
@@ -32,6 +47,7 @@ pub fn Survey.of(relief: Relief, grid: Grid) -> Survey {
   }
 
   // Each cell is counted once, with its own area and at its own height.
+  claim result.areas.sum() == grid.total_area()
   claim every level in 0..=height_count {
     result.areas[level..].sum() == area_reaching(relief, grid, level)
   }
@@ -69,11 +85,19 @@ pub fn Survey.of(relief: Relief, grid: Grid) -> Survey {
     }
   }
 
+  proof same_area_as_reaching(relief, grid, 0, _ => true)
+  prove areas[0..].sum() == area_reaching(relief, grid, 0)
+  prove areas.sum() == areas[0..].sum()
   Survey { areas }
 }
 
+// How far an area is from a share of the grid's whole surface, times a million.
+pub spec fn gap(grid: Grid, area: Int, share: Int) -> Int {
+  (area * whole - grid.total_area() * share).abs()
+}
+
 // How far the area at or above a level is from a share of the total, times a million.
-spec fn miss(areas: [Size], level: Int, share: Int) -> Int {
+pub spec fn miss(areas: [Size], level: Int, share: Int) -> Int {
   require 0 <= level <= areas.size
 
   (areas[level..].sum() * whole - areas.sum() * share).abs()
