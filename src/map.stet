@@ -1,7 +1,7 @@
 // The flat map of the whole planet, in the equirectangular projection.
 import parallel
 import ./grid { Cell, Grid }
-import ./planet { Planet, same_area_as_land }
+import ./planet { Planet, more_land_keeps_each_cell, same_area_as_land }
 import ./ppm { Color }
 import ./relief { Relief, height_count }
 import ./survey { Share, area_reaching, gap }
@@ -58,4 +58,21 @@ pub proof fn map_has_the_nearest_land(seed: u64, request: Share, grid: Grid, lev
   }
 
   if Planet.new(seed, request, grid) returns planet { map_shows_the_planets_land(planet) }
+}
+
+pub proof fn more_land_never_floods_a_pixel(
+  seed: u64,
+  less: Share,
+  more: Share,
+  grid: Grid,
+  cell: Cell,
+) {
+  require less <= more and grid.has(cell)
+  claim if Planet.new(seed, less, grid) returns wetter {
+    if Planet.new(seed, more, grid) returns drier {
+      not shows_land(wetter, cell) or shows_land(drier, cell)
+    }
+  }
+
+  more_land_keeps_each_cell(seed, less, more, grid, cell)
 }

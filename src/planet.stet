@@ -44,6 +44,13 @@ pub fn Planet.new(seed: u64, land: Share, grid: Grid) -> Planet {
       <= gap(grid, area_reaching(result.relief, grid, level), land)
   }
 
+  // Every higher one is further from it, so a tie goes to the one with less land.
+  claim every level in result.sea_level + 1..=height_count {
+    gap(grid, result.land_area(), land) < gap(grid, area_reaching(result.relief, grid, level), land)
+  }
+
+  claim result.sea_level == Survey.of(Relief.new(seed), grid).level_for(land)
+
   relief = Relief.new(seed)
   survey = Survey.of(relief, grid)
   floors = Terrain.all.map(terrain => survey.level_for(terrain.share_from_top(land)))
@@ -53,6 +60,25 @@ pub fn Planet.new(seed: u64, land: Share, grid: Grid) -> Planet {
   }
 
   Planet { grid, land: survey.share_above(sea_level), relief, sea_level, floors }
+}
+
+pub proof fn more_land_keeps_each_cell(
+  seed: u64,
+  less: Share,
+  more: Share,
+  grid: Grid,
+  cell: Cell,
+) {
+  require less <= more
+  claim if Planet.new(seed, less, grid) returns wetter {
+    if Planet.new(seed, more, grid) returns drier {
+      not wetter.is_land(cell) or drier.is_land(cell)
+    }
+  }
+
+  if Survey.of(Relief.new(seed), grid) returns found {
+    survey.more_land_never_raises_the_sea(found, less, more)
+  }
 }
 
 // The ground is measured at the centre of the map cell that holds the position. Measuring it at the

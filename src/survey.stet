@@ -108,6 +108,11 @@ pub fn Survey.level_for(self, share: Share) -> Size {
   claim result <= @areas.size
   claim every level in 0..=@areas.size { miss(@areas, result, share) <= miss(@areas, level, share) }
 
+  // Of two levels that come equally near, it's the higher one, which leaves less land.
+  claim every level in result + 1..=@areas.size {
+    miss(@areas, result, share) < miss(@areas, level, share)
+  }
+
   // An ocean world has no stray island, and a dry world has no stray lake.
   claim if share == 0 { @areas[result..].sum() == 0 }
   claim if share == whole { @areas[..result].sum() == 0 }
@@ -118,6 +123,8 @@ pub fn Survey.level_for(self, share: Share) -> Size {
     invariant area_above == @areas[level..].sum()
     invariant 0 <= best <= @areas.size and best_miss == miss(@areas, best, share)
     invariant every tried in level..=@areas.size { best_miss <= miss(@areas, tried, share) }
+    invariant level <= best
+    invariant every tried in best + 1..=@areas.size { best_miss < miss(@areas, tried, share) }
 
     area_above += @areas[level]
     level_miss = (i128(area_above) * whole - wanted).abs()
@@ -128,6 +135,20 @@ pub fn Survey.level_for(self, share: Share) -> Size {
   }
 
   best
+}
+
+pub proof fn more_land_never_raises_the_sea(survey: Survey, less: Share, more: Share) {
+  require less <= more
+  claim survey.level_for(more) <= survey.level_for(less)
+
+  spec low = survey.level_for(less)
+  spec high = survey.level_for(more)
+  if low < high {
+    prove miss(survey.areas, low, less) < miss(survey.areas, high, less)
+    prove miss(survey.areas, high, more) <= miss(survey.areas, low, more)
+    prove survey.areas[high..].sum() <= survey.areas[low..].sum()
+    prove survey.areas.sum() * less <= survey.areas.sum() * more
+  }
 }
 
 // Returns the share of the surface that's at or above the level, to the nearest millionth.
