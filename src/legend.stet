@@ -8,6 +8,9 @@ import ./terrain { Terrain }
 type Millionths = Decimal(6)
 
 pub fn write(seed: u64, requested: Share, planet: Planet, facing: Position) -> Text {
+  // It reports the land that the planet has, and not what was asked for.
+  claim result.contains("\nLand reached    {Millionths.units(planet.land)}\n")
+
   var text = """
     Seed            {seed}
     Globe faces     {degrees(facing.latitude, "N", "S")}, {degrees(facing.longitude, "E", "W")}

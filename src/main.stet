@@ -44,6 +44,21 @@ fn save_image(path: Path, width: Int, height: Int, draw_row: fn(Int) -> List<Col
 }
 
 fn run(options: Options) {
+  // One planet is made, as the options ask, and it's the one in both pictures and in the legend.
+  claim Planet.new.calls.size <= 1
+  claim before Planet.new(seed, share, cells) {
+    seed == options.seed and share == to_share(options.land) and cells.rows == options.size
+  }
+
+  claim before map.draw_row(drawn, _) { last Planet.new returned made and identical(made, drawn) }
+  claim before globe.draw_row(drawn, _, _) {
+    last Planet.new returned made and identical(made, drawn)
+  }
+
+  claim before legend.write(_, _, described, _) {
+    last Planet.new returned made and identical(made, described)
+  }
+
   folder = options.folder.path()
   io.make_folders(folder)
 
