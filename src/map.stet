@@ -35,10 +35,6 @@ spec fn land_shown(planet: Planet) -> Int {
 proof fn map_shows_the_planets_land(planet: Planet) {
   claim land_shown(planet) == planet.land_area()
 
-  prove every cell: Cell {
-    if planet.grid.has(cell) { shows_land(planet, cell) == planet.is_land(cell) }
-  }
-
   same_area_as_land(planet, cell => shows_land(planet, cell))
 }
 

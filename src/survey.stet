@@ -123,7 +123,6 @@ pub fn Survey.level_for(self, share: Share) -> Size {
     invariant area_above == @areas[level..].sum()
     invariant 0 <= best <= @areas.size and best_miss == miss(@areas, best, share)
     invariant every tried in level..=@areas.size { best_miss <= miss(@areas, tried, share) }
-    invariant level <= best
     invariant every tried in best + 1..=@areas.size { best_miss < miss(@areas, tried, share) }
 
     area_above += @areas[level]
@@ -144,10 +143,10 @@ pub proof fn more_land_never_raises_the_sea(survey: Survey, less: Share, more: S
   spec low = survey.level_for(less)
   spec high = survey.level_for(more)
   if low < high {
+    // Then the smaller share would be nearer to the larger of the two levels' areas, and the larger
+    // share at least as near to the smaller one, which can't both be so.
     prove miss(survey.areas, low, less) < miss(survey.areas, high, less)
     prove miss(survey.areas, high, more) <= miss(survey.areas, low, more)
-    prove survey.areas[high..].sum() <= survey.areas[low..].sum()
-    prove survey.areas.sum() * less <= survey.areas.sum() * more
   }
 }
 
