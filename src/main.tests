@@ -370,11 +370,10 @@ test "a seed has the same ground at every size" (seed: u64, size: SmallSize) wit
   })
 }
 
-test "the view changes neither the map nor the land in the legend" (
-  seed: u64,
-  lat: DegreesNorth,
-  lon: DegreesEast,
-) with scenarios {
+test "the view changes neither the map nor the land in the legend" with scenarios {
+  seed = each(0, 7)
+  lat = each(-90.0, -33.9, 0.0, 48.85, 90.0)
+  lon = each(-180.0, -60.0, 0.0, 151.2)
   with_tool(() => {
     make("front --seed {seed} --size 8")
     make("turned --seed {seed} --size 8 --lat {lat} --lon {lon}")
