@@ -53,6 +53,7 @@ pub fn Grid.row_at(self, latitude: Latitude) -> Int {
 
 pub fn Grid.cell_at(self, position: Position) -> Cell {
   claim @has(result)
+  claim result.column == @column_at(position.longitude) and result.row == @row_at(position.latitude)
 
   Cell { column: @column_at(position.longitude), row: @row_at(position.latitude) }
 }

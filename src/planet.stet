@@ -49,6 +49,7 @@ pub fn Planet.new(seed: u64, land: Share, grid: Grid) -> Planet {
     gap(grid, result.land_area(), land) < gap(grid, area_reaching(result.relief, grid, level), land)
   }
 
+  // This lets a proof compare two requests on the same survey.
   claim result.sea_level == Survey.of(Relief.new(seed), grid).level_for(land)
 
   relief = Relief.new(seed)
