@@ -25,21 +25,40 @@ On four cores, size 512 takes under a second, and size 7000 takes a minute and 1
 exit code is 2 for a wrong option, and 1 if something couldn't be written.
 
 ## What's proved
+These hold for every seed, size and request, in a run that doesn't panic.
+
+**The land.** Here a pixel is land if its color isn't blue, and it weighs the area that's worked out
+for its row. That those weights are the true areas on the sphere is only tested.
+- The legend's "Land reached" is the share of the map's pixels that's land, to the nearest millionth.
+- No other sea level would bring that share nearer to the request. Of two that come equally near,
+  the one with less land is used. Rounding `--land` to a millionth, before that, is only tested.
+- With the same seed and size, a larger request never turns a land pixel into sea.
+- Every sea color has more blue than red or green, and no land color does.
+- A run makes one planet, from the seed, land and size that were given, and both pictures and the
+  legend are of that planet.
+
+**The projections.**
 - Every map column comes back from its longitude in microdegrees, at every size.
 - A globe pixel has a color of the planet exactly when the squared distance of its centre, in
   half-pixels, is within the squared disk radius. Every other pixel is the background.
-- Each pixel of the disk has the color of the map pixel that covers the position worked out for it.
-  Working out that position is only tested, against the textbook formulas.
-- Every sea color has more blue than red or green, and no land color does.
-- Given the area at each height, no sea level comes nearer to a requested share than the one that's
-  found for it. A share of 0 leaves no area above it, and 1 leaves none below. Measuring those areas,
-  and passing the level on to the pictures and the legend, are only tested.
+- Each pixel of the disk has the color of the map pixel that covers the position worked out for it,
+  and a position on an edge belongs to the pixel to its south and east. Working out that position is
+  only tested, against the textbook formulas.
+
+The proofs stop at each row's bytes and the legend's text. Putting those into the files, in order
+and under the right header, is only tested.
 
 ## What's only tested
 - The ground is continuous across the date line and the poles, and is as rough there as elsewhere.
-- The saved map has the land that was requested, and that the legend reports.
-- The saved images agree pixel for pixel, and the globe faces the chosen position.
-- The same options give the same pictures.
+  That's tested on the heights, and on the saved maps of 100 seeds.
+- The saved map has the land that was requested, and that the legend reports, by true area.
+- The colors go by height, and each has its share of the land or of the sea.
+- The saved images agree pixel for pixel, and the globe faces the chosen position. A pole in its
+  middle shows the map pixel just east of longitude 0.
+- A seed has the same ground at every size, and the view doesn't change the map.
+- The same options give the same files, on one core or on several.
+- The options' defaults, limits and rounding, and the rest of the legend's text.
 - A run that fails, or two runs at once, never leave files of different planets in one folder.
 
-That the noise and the angles stay within their ranges is checked at run time.
+That the noise and the angles stay within their ranges, and that the sums of areas don't overflow,
+is checked at run time.
