@@ -226,6 +226,17 @@ test "each globe pixel is black space, or the map pixel that covers its point" w
   })
 }
 
+// The globe's lower right pixel is 35.2643897° east of its middle, and so just west of longitude 0.
+test "a point that's a third of a microdegree off the coast is sea on the globe too"
+    with scenarios {
+  with_tool(() => {
+    make("out --land 0.5 --size 2 --lon -35.26439")
+    flat = read_image("out/map.ppm", 4, 2)
+    expect not flat.is_land(1, 1) and flat.is_land(2, 1)
+    expect read_image("out/globe.ppm", 2, 2).at(1, 1) == flat.at(1, 1)
+  })
+}
+
 test "a pole in the middle of the globe shows the map pixel just east of longitude 0"
     with scenarios {
   (lat, row) = each((90, 0), (-90, 4))
