@@ -1,3 +1,4 @@
+import ./grid { Cell, Grid }
 import ./sphere { Latitude, Longitude }
 
 fn view_from(latitude: F64, longitude: F64, size: ImageSize) -> View {
@@ -56,12 +57,48 @@ test "in any view, a pixel's position is on the near side and projects onto its 
       up = tilt.cos() * north.sin() - tilt.sin() * north.cos() * east.cos()
       toward = tilt.sin() * north.sin() + tilt.cos() * north.cos() * east.cos()
 
-      // A microdegree is 1.75e-8 radii.
-      expect (right - (F64(2 * x + 1) / F64(size) - 1.0)).abs() < 1.75e-8
-      expect (up - (1.0 - F64(2 * y + 1) / F64(size))).abs() < 1.75e-8
+      // A trillionth of a degree is 1.75e-14 radii.
+      expect (right - (F64(2 * x + 1) / F64(size) - 1.0)).abs() < 1.75e-14
+      expect (up - (1.0 - F64(2 * y + 1) / F64(size))).abs() < 1.75e-14
       expect toward > 0.0
     }
   }
+}
+
+fn cell_under(view: View, x: Int, y: Int) -> Cell {
+  Grid { rows: view.size }.cell_at(view.position_under(x, y) else panic("it's on the disk"))
+}
+
+// Rounding errors are at their worst near a pole, so some of these views have one near the middle.
+test "a globe that faces an edge between columns shows the eastern one, all the way down" (
+  latitude: Latitude,
+  edge: u16,
+) {
+  size: ImageSize = each(3, 45, 1125)
+  column = Int(edge) % (2 * size)
+  north = each(F64(latitude) / 1e6, 89.999999, -89.999, 36.869898)
+  view = view_from(north, 180.0 * F64(column) / F64(size) - 180.0, size)
+  for y in 0..size {
+    if north.abs() == 90.0 and y == size / 2 { continue }  // The pole has a test of its own.
+
+    // Beyond a pole, it's the opposite meridian.
+    is_beyond = (north + (1.0 - F64(2 * y + 1) / F64(size)).asin().to_degrees()).abs() > 90.0
+    expect cell_under(view, size / 2, y).column
+      == (if is_beyond { column + size } else { column }) % (2 * size)
+  }
+}
+
+test "other points that are right on an edge are in the cell to their south and east" {
+  // These are at 30° N and 30° S, where the second row and the fourth end.
+  level = view_from(0.0, each(0.0, 12.345678, -150.0), 6)
+  x = each(0..6)
+  expect cell_under(level, x, 1).row == 2 and cell_under(level, x, 4).row == 4
+
+  // From above, the diagonals are at 45° and 135°, west and east.
+  above = view_from(90.0, 0.0, 4)
+  expect [(1, 1), (1, 2), (2, 2), (2, 1)].map(
+    ((across, down)) => cell_under(above, across, down).column
+  ) == [1, 3, 5, 7]
 }
 
 test "the top of a northern view shows the far side of the pole" {

@@ -226,6 +226,59 @@ test "each globe pixel is black space, or the map pixel that covers its point" w
   })
 }
 
+// Returns the views that put the point under a globe pixel on an edge between two of the map's
+// columns, by turning the globe, or between two of its rows, by tilting it.
+fn views_onto_edges(x: Int, y: Int, size: Int, lat: F64, lon: F64) -> List<(F64, F64)> {
+  right = F64(2 * x + 1) / F64(size) - 1.0
+  up = 1.0 - F64(2 * y + 1) / F64(size)
+  if right * right + up * up > 1.0 { return [] }
+
+  toward = (1.0 - right * right - up * up).sqrt()
+  east = right.atan2(toward * lat.to_radians().cos() - up * lat.to_radians().sin()).to_degrees()
+  var views = List<(F64, F64)>()
+  for edge in 0..2 * size {
+    views.push((lat, 180.0 * F64(edge) / F64(size) - 180.0 - east))
+  }
+
+  for edge in 1..size {
+    sine = (pi * F64(edge) / F64(size)).cos() / (1.0 - right * right).sqrt()
+    if sine.abs() <= 1.0 {
+      views.push(((sine.asin() - up.atan2(toward)).to_degrees(), lon))
+    }
+  }
+
+  views.filter(view => view.0.abs() <= 90.0 and view.1.abs() <= 180.0)
+}
+
+fn to_microdegree(degrees: F64) -> F64 { (degrees * 1e6).round() / 1e6 }
+
+// A point hardly ever lands this near an edge by chance, except on a large globe. So the views are
+// aimed at the edges, and miss them to either side, by what's lost in rounding to a microdegree.
+test "a point beside an edge between map pixels shows the one on its own side" (
+  seed: u64,
+  size: SmallSize,
+  pixel: (u8, u8),
+  start: (DegreesNorth, DegreesEast),
+) with scenarios {
+  (x, y) = (Int(pixel.0) % size, Int(pixel.1) % size)
+  with_tool(() => {
+    for view in views_onto_edges(x, y, size, to_microdegree(start.0), to_microdegree(start.1)) {
+      (lat, lon) = (to_microdegree(view.0), to_microdegree(view.1))
+      (column, row) = map_pixel_under(x, y, size, lat, lon) else panic("it's on the disk")
+
+      // The formulas can't place a point that's right on an edge, so globe.tests has those.
+      nudges = [(-1e-10, -1e-10), (-1e-10, 1e-10), (1e-10, -1e-10), (1e-10, 1e-10)]
+      if nudges.any(off => map_pixel_under(x, y, size, lat + off.0, lon + off.1) != (column, row)) {
+        continue
+      }
+
+      make("out --seed {seed} --land 0.5 --size {size} --lat {lat} --lon {lon}")
+      expect read_image("out/globe.ppm", size, size).at(x, y)
+        == read_image("out/map.ppm", 2 * size, size).at(column, row)
+    }
+  })
+}
+
 // The globe's lower right pixel is 35.2643897° east of its middle, and so just west of longitude 0.
 test "a point that's a third of a microdegree off the coast is sea on the globe too"
     with scenarios {
