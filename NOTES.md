@@ -28,7 +28,8 @@
 - Sea level is set from the map's own pixels. So a seed has the same ground at every size, but its
   coast can shift slightly, and a tiny map can miss the requested fraction by a lot.
 - If two sea levels come equally near the request, the one with less land is used.
-- A point on the edge between map pixels belongs to the one to its south and east.
+- A point on the edge between map pixels belongs to the one to its south and east. The point under a
+  globe pixel is rounded to a trillionth of a degree first.
 - With `--lat 90` or `--lat -90` and an odd size N, the globe's middle pixel is the pole itself.
   Whatever `--lon` is, it shows the pixel of the map's outermost row that's just east of longitude 0.
   That's column N, counting from 0.

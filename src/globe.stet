@@ -6,22 +6,20 @@ import ./grid { ImageSize }
 import ./map
 import ./planet { Planet }
 import ./ppm { Color }
-import ./sphere { Point, Position }
+import ./sphere { Longitude, Position }
 
 pub const background = ppm.rgb(0, 0, 0)
 
 // The image is square, and the disk touches its sides. So the radius is `size` half-pixels.
-pub type View { pub readonly size: ImageSize, rotation: Mat3<F64> }
+pub type View { pub readonly size: ImageSize, tilt: Mat3<F64>, spin: Longitude }
 
-// The rotation takes 0°N 0°E to the position that's faced, and keeps north up.
+// The tilt and then the spin take 0°N 0°E to the position that's faced, and keep north up. The spin
+// is added to the longitude, which is exact. In the matrix, its rounding errors would move a point
+// near a pole off its meridian.
 pub fn View.new(facing: Position, size: ImageSize) -> View {
-  tilt = rotation_about(vec3(0.0, -1.0, 0.0), facing.latitude)
-  spin = rotation_about(vec3(0.0, 0.0, 1.0), facing.longitude)
-  View { size, rotation: spin.times(tilt) }
-}
-
-fn rotation_about(axis: Point, microdegrees: Int) -> Mat3<F64> {
-  Mat3.from_axis_cos_sin(axis, sphere.direction(microdegrees)) else panic("the axis isn't zero")
+  tilt = Mat3.from_axis_cos_sin(vec3(0.0, -1.0, 0.0), sphere.direction(facing.latitude))
+    else panic("the axis isn't zero")
+  View { size, tilt, spin: facing.longitude }
 }
 
 // The pixel's centre is at 2x + 1 and 2y + 1 half-pixels, and the disk's is at `size` and `size`.
@@ -42,7 +40,7 @@ pub fn View.position_under(self, x: Int, y: Int) -> Position? {
   if depth_squared < 0 { return none }
 
   point = vec3(F64(depth_squared).sqrt(), F64(right), F64(up)) / F64(@size)
-  Position.of(@rotation.apply(point))
+  Position.of(@tilt.apply(point)).turned_east(@spin)
 }
 
 fn pixel(planet: Planet, view: View, x: Int, y: Int) -> Color {

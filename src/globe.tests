@@ -1,5 +1,5 @@
 import ./grid { Cell, Grid }
-import ./sphere { Latitude, Longitude }
+import ./sphere { Latitude, degree, microdegree }
 
 fn view_from(latitude: F64, longitude: F64, size: ImageSize) -> View {
   View.new(Position.from_degrees(latitude, longitude), size)
@@ -23,21 +23,21 @@ test "the middle pixel shows the position that's faced" (facing: Position) {
   expect (found.point() - facing.point()).length() < 1e-9
 }
 
-// The pole's x and y are both zero, and a negative zero there would put it on the date line.
 test "the pole in the middle of a globe is at longitude 0, however the globe is turned" (
   longitude: Longitude,
 ) {
-  pole: Latitude = each(90_000_000, -90_000_000)
+  pole: Latitude = each(90 * degree, -90 * degree)
   size: ImageSize = each(1, 33, grid.max_size - 1)
   view = View.new(Position { latitude: pole, longitude }, size)
   expect view.position_under(size / 2, size / 2) == Position { latitude: pole, longitude: 0 }
 }
 
 test "north is up and east is to the right" {
-  // These pixels are 4/5 of the radius from the middle, and asin(0.8) is 53.130102°.
+  // These pixels are 4/5 of the radius from the middle, and asin(0.8) is 53.130102354156°.
   view = view_from(0.0, 10.0, 5)
-  expect view.position_under(2, 0) == Position.from_degrees(53.130102, 10.0)
-  expect view.position_under(4, 2) == Position.from_degrees(0.0, 63.130102)
+  expect view.position_under(2, 0)
+    == Position { latitude: 53_130_102_354_156, longitude: 10 * degree }
+  expect view.position_under(4, 2) == Position { latitude: 0, longitude: 63_130_102_354_156 }
 }
 
 // These are the textbook formulas from the sphere to the image (Snyder, 20-3 to 20-5), which is the
@@ -47,12 +47,12 @@ test "in any view, a pixel's position is on the near side and projects onto its 
 ) {
   size: ImageSize = each(2, 7, 12)
   view = View.new(facing, size)
-  tilt = (F64(facing.latitude) / 1e6).to_radians()
+  tilt = (F64(facing.latitude) / F64(degree)).to_radians()
   for y in 0..size {
     for x in 0..size {
       position = view.position_under(x, y) else continue
-      north = (F64(position.latitude) / 1e6).to_radians()
-      east = (F64(position.longitude - facing.longitude) / 1e6).to_radians()
+      north = (F64(position.latitude) / F64(degree)).to_radians()
+      east = (F64(position.longitude - facing.longitude) / F64(degree)).to_radians()
       right = north.cos() * east.sin()
       up = tilt.cos() * north.sin() - tilt.sin() * north.cos() * east.cos()
       toward = tilt.sin() * north.sin() + tilt.cos() * north.cos() * east.cos()
@@ -76,7 +76,7 @@ test "a globe that faces an edge between columns shows the eastern one, all the 
 ) {
   size: ImageSize = each(3, 45, 1125)
   column = Int(edge) % (2 * size)
-  north = each(F64(latitude) / 1e6, 89.999999, -89.999, 36.869898)
+  north = each(F64(latitude / microdegree) / 1e6, 89.999999, -89.999, 36.869898)
   view = view_from(north, 180.0 * F64(column) / F64(size) - 180.0, size)
   for y in 0..size {
     if north.abs() == 90.0 and y == size / 2 { continue }  // The pole has a test of its own.
@@ -102,7 +102,8 @@ test "other points that are right on an edge are in the cell to their south and 
 }
 
 test "the top of a northern view shows the far side of the pole" {
-  expect view_from(60.0, 10.0, 5).position_under(2, 0) == Position.from_degrees(66.869898, -170.0)
+  expect view_from(60.0, 10.0, 5).position_under(2, 0)
+    == Position { latitude: 66_869_897_645_844, longitude: -170 * degree }
 }
 
 test "the rim of the largest disk" (facing: Position) {

@@ -1,5 +1,5 @@
 // The equirectangular grid, which divides the sphere into one cell for each pixel of the map.
-import ./sphere { Latitude, Longitude, Position, full_turn, half_turn, quarter_turn }
+import ./sphere { Latitude, Longitude, Position, full_turn, half_turn, microdegree, quarter_turn }
 
 // At this size a cell is two microdegrees across. In a smaller cell, the centre could round to a
 // whole microdegree that belongs to its neighbor.
@@ -17,20 +17,24 @@ pub fn Grid.has(self, cell: Cell) -> Bool {
   0 <= cell.column < @columns() and 0 <= cell.row < @rows
 }
 
-// Returns the longitude of the column's centre, rounded to the west.
+// Returns the longitude of the column's centre, rounded west to a whole microdegree.
 pub fn Grid.longitude_of(self, column: Int) -> Longitude {
   require 0 <= column < @columns()
-  claim 0 <= (2 * column + 1) * half_turn - (result + half_turn) * @columns() < @columns()
+  claim 0
+    <= (2 * column + 1) * half_turn - (result + half_turn) * @columns()
+    < microdegree * @columns()
+  claim result % microdegree == 0
 
-  (2 * column + 1) * half_turn / @columns() - half_turn
+  (2 * column + 1) * (half_turn / microdegree) / @columns() * microdegree - half_turn
 }
 
-// Returns the latitude of the row's centre, rounded to the north.
+// Returns the latitude of the row's centre, rounded north to a whole microdegree.
 pub fn Grid.latitude_of(self, row: Int) -> Latitude {
   require 0 <= row < @rows
-  claim 0 <= (2 * row + 1) * quarter_turn - (quarter_turn - result) * @rows < @rows
+  claim 0 <= (2 * row + 1) * quarter_turn - (quarter_turn - result) * @rows < microdegree * @rows
+  claim result % microdegree == 0
 
-  quarter_turn - (2 * row + 1) * quarter_turn / @rows
+  quarter_turn - (2 * row + 1) * (quarter_turn / microdegree) / @rows * microdegree
 }
 
 // A column includes its western edge.
@@ -38,7 +42,7 @@ pub fn Grid.column_at(self, longitude: Longitude) -> Int {
   claim 0 <= result < @columns()
   claim result * full_turn <= (longitude + half_turn) * @columns() < (result + 1) * full_turn
 
-  (longitude + half_turn) * @columns() / full_turn
+  Int(i128(longitude + half_turn) * @columns() / full_turn)
 }
 
 // A row includes its northern edge, and the last one includes the south pole as well.
@@ -48,7 +52,7 @@ pub fn Grid.row_at(self, latitude: Latitude) -> Int {
   claim (quarter_turn - latitude) * @rows < (result + 1) * half_turn or latitude == -quarter_turn
 
   if latitude == -quarter_turn { return @rows - 1 }
-  (quarter_turn - latitude) * @rows / half_turn
+  Int(i128(quarter_turn - latitude) * @rows / half_turn)
 }
 
 pub fn Grid.cell_at(self, position: Position) -> Cell {

@@ -1,14 +1,16 @@
+import ./sphere { degree }
+
 test "the centres of a 4 by 2 map" {
   grid = Grid { rows: 2 }
   expect List.filled_by(4, column => grid.longitude_of(column))
-    == [-135_000_000, -45_000_000, 45_000_000, 135_000_000]
-  expect List.filled_by(2, row => grid.latitude_of(row)) == [45_000_000, -45_000_000]
+    == [-135 * degree, -45 * degree, 45 * degree, 135 * degree]
+  expect List.filled_by(2, row => grid.latitude_of(row)) == [45 * degree, -45 * degree]
 }
 
 test "the poles and the date line are in the outermost cells" (grid: Grid) {
-  expect grid.cell_at(Position { latitude: 90_000_000, longitude: -180_000_000 })
+  expect grid.cell_at(Position { latitude: 90 * degree, longitude: -180 * degree })
     == Cell { column: 0, row: 0 }
-  expect grid.cell_at(Position { latitude: -90_000_000, longitude: 179_999_999 })
+  expect grid.cell_at(Position { latitude: -90 * degree, longitude: 180 * degree - 1 })
     == Cell { column: 2 * grid.rows - 1, row: grid.rows - 1 }
 }
 

@@ -6,6 +6,7 @@ import ./survey { Share }
 import ./terrain { Terrain }
 
 type Millionths = Decimal(6)
+type Degrees = Decimal(12)
 
 pub fn write(seed: u64, requested: Share, planet: Planet, facing: Position) -> Text {
   // It reports the land that the planet has, and not what was asked for.
@@ -28,14 +29,14 @@ pub fn write(seed: u64, requested: Share, planet: Planet, facing: Position) -> T
   text
 }
 
-fn degrees(microdegrees: Int, positive: Str, negative: Str) -> Text {
-  amount = Millionths.units(microdegrees.abs()).text().without_trailing_zeros()
-  "{amount} {if microdegrees < 0 { negative } else { positive }}"
+fn degrees(angle: Int, positive: Str, negative: Str) -> Text {
+  amount = Degrees.units(angle.abs()).text().without_trailing_zeros()
+  "{amount} {if angle < 0 { negative } else { positive }}"
 }
 
 fn hex(color: Color) -> Text { "#{color.red.hex(2)}{color.green.hex(2)}{color.blue.hex(2)}" }
 
-expect degrees(-33_900_000, "N", "S") == "33.9 S"
-expect degrees(100_000_000, "E", "W") == "100 E"
+expect degrees(-33_900_000 * sphere.microdegree, "N", "S") == "33.9 S"
+expect degrees(100 * sphere.degree, "E", "W") == "100 E"
 expect degrees(0, "N", "S") == "0 N"
 expect hex(ppm.rgb(1, 171, 255)) == "#01abff"

@@ -2,10 +2,13 @@
 import vectors { Vec2, Vec3, vec2, vec3 }
 import extra/space
 
-// Angles are in microdegrees.
-pub const quarter_turn = 90_000_000
-pub const half_turn = 180_000_000
-pub const full_turn = 360_000_000
+// Angles are in trillionths of a degree. That's about as fine as the trigonometry is accurate, so
+// rounding to it puts a point that belongs on a map pixel's edge there, and hardly any other.
+pub const microdegree = 1_000_000
+pub const degree = 1_000_000 * microdegree
+pub const quarter_turn = 90 * degree
+pub const half_turn = 180 * degree
+pub const full_turn = 360 * degree
 
 pub type Latitude = Int where -quarter_turn <= it <= quarter_turn
 
@@ -19,9 +22,7 @@ pub data Position { latitude: Latitude, longitude: Longitude }
 pub type Point = Vec3<F64>
 
 // Returns the angle's cosine as x, and its sine as y.
-pub fn direction(microdegrees: Int) -> Vec2<F64> {
-  space.direction_from_degrees(F64(microdegrees) / 1e6)
-}
+pub fn direction(angle: Int) -> Vec2<F64> { space.direction_from_degrees(F64(angle) / F64(degree)) }
 
 pub fn Position.point(self) -> Point {
   up = direction(@latitude)
@@ -31,15 +32,33 @@ pub fn Position.point(self) -> Point {
 
 // Returns the nearest position. The point needn't have a length of exactly 1.
 pub fn Position.of(point: Point) -> Position {
-  latitude = space.angle_of(vec2(point.xy().length(), point.z))
-  longitude = space.angle_of(point.xy())
-  Position.from_degrees(latitude.to_degrees(), longitude.to_degrees())
+  latitude = angle_of(vec2(point.xy().length(), point.z))
+  Position { latitude, longitude: to_longitude(angle_of(point.xy())) }
 }
 
+fn angle_of(vector: Vec2<F64>) -> Int { round_angle(space.angle_of(vector).to_degrees(), 1) }
+
+// Returns the nearest position in whole microdegrees.
 pub fn Position.from_degrees(latitude: F64, longitude: F64) -> Position {
-  north = (latitude * 1e6).round().to_int(-quarter_turn, quarter_turn)
-    else panic("a latitude is from -90° to 90°")
-  east = (longitude * 1e6).round().to_int(-half_turn, half_turn)
-    else panic("a longitude is from -180° to 180°")
-  Position { latitude: north, longitude: if east == half_turn { -half_turn } else { east } }
+  Position {
+    latitude: round_angle(latitude, microdegree),
+    longitude: to_longitude(round_angle(longitude, microdegree)),
+  }
 }
+
+// Returns the nearest angle that's a multiple of the step.
+fn round_angle(degrees: F64, step: Int) -> Int {
+  require step == 1 or step == microdegree
+
+  steps = (degrees * F64(degree / step)).round().to_int(-half_turn / step, half_turn / step)
+    else panic("an angle is from -180° to 180°")
+  steps * step
+}
+
+// Turns the position about the planet's axis. A pole stays where it is, and is given longitude 0.
+pub fn Position.turned_east(self, angle: Longitude) -> Position {
+  longitude = if @latitude.abs() == quarter_turn { 0 } else { to_longitude(@longitude + angle) }
+  Position { latitude: @latitude, longitude }
+}
+
+fn to_longitude(angle: Int) -> Longitude { (angle + half_turn).floor_mod(full_turn) - half_turn }

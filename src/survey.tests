@@ -1,4 +1,4 @@
-import ./sphere
+import ./sphere { degree }
 
 test "the level is the nearest one, whether that gives too much or too little" {
   survey = Survey { areas: [40, 30, 20, 10] }
@@ -19,8 +19,8 @@ test "a survey counts each cell once, at its height" (seed: u64) {
   relief = Relief.new(seed)
   grid = Grid { rows: 3 }
   var areas = Survey.of(relief, grid).areas
-  for row, latitude in [60_000_000, 0, -60_000_000] {
-    for longitude in -150_000_000..180_000_000 by 60_000_000 {
+  for row, latitude in [60 * degree, 0, -60 * degree] {
+    for longitude in -150 * degree..180 * degree by 60 * degree {
       areas[relief.height_at(sphere.Position { latitude, longitude })] -= grid.cell_area(row)
     }
   }

@@ -15,7 +15,7 @@ awk '/^Land reached/ { near = $3 > 0.3499 && $3 < 0.3501 } END { exit !near }' l
 
 # People keep their seeds, so a change to these sums is a change to everyone's planets.
 test "$(cksum < map.ppm)" = "3652312641 24000017"
-test "$(cksum < globe.ppm)" = "3200811831 12000017"
+test "$(cksum < globe.ppm)" = "3754373779 12000017"
 
 # The defaults are the ones in README.md.
 "$PROGRAM" plain > /dev/null
