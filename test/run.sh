@@ -17,6 +17,13 @@ awk '/^Land reached/ { near = $3 > 0.3499 && $3 < 0.3501 } END { exit !near }' l
 test "$(cksum < map.ppm)" = "3652312641 24000017"
 test "$(cksum < globe.ppm)" = "3754373779 12000017"
 
+# A speck of land still has its snow, and a speck of sea its shallows. They're the only colors with
+# a byte of 250 and of 200.
+"$PROGRAM" speck --land 0.00004 --size 1000 > /dev/null
+test "$(LC_ALL=C tr -dc '\372' < speck/map.ppm | wc -c)" -gt 0
+"$PROGRAM" pond --land 0.99999 --size 1000 > /dev/null
+test "$(LC_ALL=C tr -dc '\310' < pond/map.ppm | wc -c)" -gt 0
+
 # The defaults are the ones in README.md.
 "$PROGRAM" plain > /dev/null
 "$PROGRAM" spelled --seed 1 --land 0.3 --size 512 --lat 0 --lon 0 > /dev/null
