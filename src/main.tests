@@ -92,37 +92,65 @@ test "each band has its share of the land or of the sea, and snow has 2% of the 
 type SmallSize = Int where 1 <= it <= 10
 data Spot { height: Int, area: F64, band: Int }
 
+fn make_spots(seed: u64, land: Share, size: SmallSize) -> List<Spot> {
+  make("out --seed {seed} --land {F64(land) / 1e6} --size {size}")
+  flat = read_image("out/map.ppm", 2 * size, size)
+  ground = Relief.new(seed)
+  var spots = List<Spot>()
+  for row in 0..size {
+    for column in 0..2 * size {
+      height = ground.height_at(Grid { rows: size }.centre_of(Cell { column, row }))
+      spots.push(Spot { height, area: flat.pixel_area(row), band: flat.band(column, row) })
+    }
+  }
+
+  spots
+}
+
+// Returns all the areas that a level can leave above it, from least to most.
+fn possible_areas(spots: [Spot]) -> List<F64> {
+  var areas = spots.map(lowest => area_of(spots, spot => spot.height >= lowest.height))
+  areas.push(0.0)
+  areas.sorted_by(area => area)
+}
+
+fn expect_nearest_bands(seed: u64, land: Share, size: SmallSize) {
+  spots = make_spots(seed, land, size)
+  expect spots.all(a => spots.all(b => a.height < b.height or a.band <= b.band))
+
+  possible = possible_areas(spots)
+  for band, share in shares_from_top(F64(land) / 1e6) {
+    reached = area_of(spots, spot => spot.band <= band)
+    expect possible.all(area => (reached - share).abs() <= (area - share).abs() + 1e-8)
+  }
+}
+
 test "the bands go by height, and no other level would bring one nearer to its share" (
   seed: u64,
   land: Share,
   size: SmallSize,
 ) with scenarios {
+  with_tool(() => expect_nearest_bands(seed, land, size))
+}
+
+// A slight error in a share only shows when that's about halfway between two possible areas. So
+// this finds the request that puts a band's share there, and tries the millionths on either side.
+test "a band gets the nearer of two levels, even when it's a close call" (
+  seed: u64,
+  size: SmallSize,
+  pick: u8,
+) with scenarios {
   with_tool(() => {
-    make("out --seed {seed} --land {F64(land) / 1e6} --size {size}")
-    flat = read_image("out/map.ppm", 2 * size, size)
-    ground = Relief.new(seed)
-    var spots = List<Spot>()
-    for row in 0..size {
-      for column in 0..2 * size {
-        height = ground.height_at(Grid { rows: size }.centre_of(Cell { column, row }))
-        spots.push(Spot { height, area: flat.pixel_area(row), band: flat.band(column, row) })
-      }
-    }
+    possible = possible_areas(make_spots(seed, 0, size))
+    step = Int(pick) % (possible.size - 1)
+    halfway = (possible[step] + possible[step + 1]) / 2.0
+    for band, least in shares_from_top(0.0) {
+      most = shares_from_top(1.0)[band]
+      if not (least < halfway < most) { continue }
 
-    expect spots.all(a => spots.all(b => a.height < b.height or a.band <= b.band))
-
-    // These are all the areas that a level can leave above it.
-    var possible: List<F64> = [0.0]
-    for lowest in spots {
-      possible.push(area_of(spots, spot => spot.height >= lowest.height))
-    }
-
-    for band, share in shares_from_top(F64(land) / 1e6) {
-      // The coast's share is exact. Another band's is rounded down to a millionth, which can make
-      // one level seem a millionth nearer and another a millionth further.
-      slack = 1e-8 + (if band == Int(Terrain.beach) { 0.0 } else { 2e-6 })
-      reached = area_of(spots, spot => spot.band <= band)
-      expect possible.all(area => (reached - share).abs() <= (area - share).abs() + slack)
+      land = ((halfway - least) / (most - least) * 1e6).to_int_clamped(0, whole - 1)
+      expect_nearest_bands(seed, land, size)
+      expect_nearest_bands(seed, land + 1, size)
     }
   })
 }
