@@ -1,10 +1,7 @@
 # Notes
 
 ## Open questions
-- **Should a planet with almost no land have snow?** Each color's share is worked out from the
-  requested land, and rounded down to a millionth of the surface. So with `--land` below 0.00005,
-  the highest 2% rounds to nothing, and there's no snow. Finer shares would recolor a few pixels of
-  some planets that people already have, against rule 7, so this is left as it was.
+None.
 
 ## Rules that must always hold
 1. The globe and the map have the same coastlines: a globe pixel has the color of the map pixel
@@ -34,7 +31,8 @@
   Whatever `--lon` is, it shows the pixel of the map's outermost row that's just east of longitude 0.
   That's column N, counting from 0.
 - Colors go by shares of the land and of the sea, and not by fixed heights or by climate. The highest
-  2% of the land is snow, even on a planet of small islands.
+  2% of the land is snow, even on a planet of small islands, as nearly as the map's pixels allow.
+  The shares are of the land and sea that were requested, even if a tiny map misses those.
 - The folder is made if it's missing, and its three files are replaced without asking. The earlier
   globe and legend are removed before the new map is saved, so a run that's cut short may leave only
   some of the three. A second run into the same folder waits for the first.

@@ -50,14 +50,15 @@ pub fn Planet.new(seed: u64, land: Share, grid: Grid) -> Planet {
   }
 
   // This lets a proof compare two requests on the same survey.
-  claim result.sea_level == Survey.of(Relief.new(seed), grid).level_for(land)
+  claim result.sea_level == Survey.of(Relief.new(seed), grid).level_for(100 * land)
 
   relief = Relief.new(seed)
   survey = Survey.of(relief, grid)
   floors = Terrain.all.map(terrain => survey.level_for(terrain.share_from_top(land)))
-  sea_level = survey.level_for(land)
+  sea_level = survey.level_for(100 * land)
   prove every level in 0..=height_count {
-    miss(survey.areas, level, land) == gap(grid, area_reaching(relief, grid, level), land)
+    miss(survey.areas, level, 100 * land)
+      == 100 * gap(grid, area_reaching(relief, grid, level), land)
   }
 
   Planet { grid, land: survey.share_above(sea_level), relief, sea_level, floors }
@@ -78,7 +79,7 @@ pub proof fn more_land_keeps_each_cell(
   }
 
   if Survey.of(Relief.new(seed), grid) returns found {
-    survey.more_land_never_raises_the_sea(found, less, more)
+    survey.more_land_never_raises_the_sea(found, 100 * less, 100 * more)
   }
 }
 

@@ -8,6 +8,11 @@ pub const whole = 1_000_000
 
 pub type Share = Int where 0 <= it <= whole
 
+// This is in hundredths of a millionth, so a percentage of a Share needs no rounding.
+pub const fine_whole = 100 * whole
+
+pub type FineShare = Int where 0 <= it <= fine_whole
+
 // The index is a height.
 pub data Survey { areas: List<Size> }
 
@@ -96,15 +101,15 @@ pub spec fn gap(grid: Grid, area: Int, share: Int) -> Int {
   (area * whole - grid.total_area() * share).abs()
 }
 
-// How far the area at or above a level is from a share of the total, times a million.
+// How far the area at or above a level is from a fine share of the total, times `fine_whole`.
 pub spec fn miss(areas: [Size], level: Int, share: Int) -> Int {
   require 0 <= level <= areas.size
 
-  (areas[level..].sum() * whole - areas.sum() * share).abs()
+  (areas[level..].sum() * fine_whole - areas.sum() * share).abs()
 }
 
 // Returns the level at which the ground that's at least that high comes nearest to the share.
-pub fn Survey.level_for(self, share: Share) -> Size {
+pub fn Survey.level_for(self, share: FineShare) -> Size {
   claim result <= @areas.size
   claim every level in 0..=@areas.size { miss(@areas, result, share) <= miss(@areas, level, share) }
 
@@ -115,7 +120,7 @@ pub fn Survey.level_for(self, share: Share) -> Size {
 
   // An ocean world has no stray island, and a dry world has no stray lake.
   claim if share == 0 { @areas[result..].sum() == 0 }
-  claim if share == whole { @areas[..result].sum() == 0 }
+  claim if share == fine_whole { @areas[..result].sum() == 0 }
 
   wanted = i128(@areas.sum()) * share
   var best = @areas.size, best_miss = wanted, area_above = 0
@@ -126,7 +131,7 @@ pub fn Survey.level_for(self, share: Share) -> Size {
     invariant every tried in best + 1..=@areas.size { best_miss < miss(@areas, tried, share) }
 
     area_above += @areas[level]
-    level_miss = (i128(area_above) * whole - wanted).abs()
+    level_miss = (i128(area_above) * fine_whole - wanted).abs()
     if level_miss < best_miss {
       best = level
       best_miss = level_miss
@@ -136,7 +141,7 @@ pub fn Survey.level_for(self, share: Share) -> Size {
   best
 }
 
-pub proof fn more_land_never_raises_the_sea(survey: Survey, less: Share, more: Share) {
+pub proof fn more_land_never_raises_the_sea(survey: Survey, less: FineShare, more: FineShare) {
   require less <= more
   claim survey.level_for(more) <= survey.level_for(less)
 
@@ -153,7 +158,7 @@ pub proof fn more_land_never_raises_the_sea(survey: Survey, less: Share, more: S
 // Returns the share of the surface that's at or above the level, to the nearest millionth.
 pub fn Survey.share_above(self, level: Size) -> Share {
   require level <= @areas.size
-  claim 2 * miss(@areas, level, result) <= @areas.sum()
+  claim 2 * miss(@areas, level, 100 * result) <= 100 * @areas.sum()
 
   @areas[level..].sum().mul_div(whole, @areas.sum(), :half_up) else panic("a planet has some area")
 }

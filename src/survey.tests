@@ -3,16 +3,16 @@ import ./sphere { degree }
 test "the level is the nearest one, whether that gives too much or too little" {
   survey = Survey { areas: [40, 30, 20, 10] }
   expect survey.level_for(0) == 4
-  expect survey.level_for(300_000) == 2
-  expect survey.level_for(440_000) == 2
-  expect survey.level_for(460_000) == 1
-  expect survey.level_for(whole) == 0
+  expect survey.level_for(30_000_000) == 2
+  expect survey.level_for(44_000_000) == 2
+  expect survey.level_for(46_000_000) == 1
+  expect survey.level_for(fine_whole) == 0
 }
 
 test "a flat planet is all sea or all land, and all sea on a tie" {
   survey = Survey { areas: [0, 8, 0] }
-  expect survey.level_for(500_000) == 3
-  expect survey.level_for(500_001) == 1
+  expect survey.level_for(50_000_000) == 3
+  expect survey.level_for(50_000_001) == 1
 }
 
 test "a survey counts each cell once, at its height" (seed: u64) {

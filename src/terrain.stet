@@ -1,6 +1,6 @@
 // The bands of height that the pictures tell apart by color.
 import ./ppm { Color, rgb }
-import ./survey { Share, whole }
+import ./survey { FineShare, Share, fine_whole, whole }
 
 type Percent = Int where 0 <= it <= 100
 
@@ -29,9 +29,9 @@ claim every terrain: Terrain {
 }
 
 // Returns the share of the whole surface that should be in this band or a higher one.
-pub fn Terrain.share_from_top(self, land: Share) -> Share {
-  if @is_land { land * @reach / 100 } else { land + (whole - land) * @reach / 100 }
+pub fn Terrain.share_from_top(self, land: Share) -> FineShare {
+  if @is_land { land * @reach } else { 100 * land + (whole - land) * @reach }
 }
 
-expect Terrain.beach.share_from_top(300_000) == 300_000
-expect Terrain.abyss.share_from_top(300_000) == whole
+expect Terrain.beach.share_from_top(300_000) == 30_000_000
+expect Terrain.abyss.share_from_top(300_000) == fine_whole

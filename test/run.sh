@@ -17,11 +17,11 @@ awk '/^Land reached/ { near = $3 > 0.3499 && $3 < 0.3501 } END { exit !near }' l
 test "$(cksum < map.ppm)" = "3652312641 24000017"
 test "$(cksum < globe.ppm)" = "3754373779 12000017"
 
-# A speck of land still has its snow, and a speck of sea its shallows. They're the only colors with
-# a byte of 250 and of 200.
+# A speck of land still has its snow, and a speck of sea its shallows. Here each has a share of just
+# over a pixel. They're the only colors with a byte of 250 and of 200.
 "$PROGRAM" speck --land 0.00004 --size 1000 > /dev/null
 test "$(LC_ALL=C tr -dc '\372' < speck/map.ppm | wc -c)" -gt 0
-"$PROGRAM" pond --land 0.99999 --size 1000 > /dev/null
+"$PROGRAM" pond --land 0.999984 --size 1000 > /dev/null
 test "$(LC_ALL=C tr -dc '\310' < pond/map.ppm | wc -c)" -gt 0
 
 # The defaults are the ones in README.md.
