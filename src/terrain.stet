@@ -25,7 +25,8 @@ pub table Terrain | is_land: Bool | reach: Percent | color: Color {
 
 // The coast can be read from the colors alone: the sea is blue, and no land is.
 claim every terrain: Terrain {
-  terrain.is_land == (terrain.color.blue < max(terrain.color.red, terrain.color.green))
+  rival = max(terrain.color.red, terrain.color.green)
+  if terrain.is_land { terrain.color.blue < rival } else { terrain.color.blue > rival }
 }
 
 // Returns the share of the whole surface that should be in this band or a higher one.
