@@ -1,7 +1,14 @@
 # Notes
 
 ## Open questions
-None.
+- **Should sea level have finer steps?** Heights are in 65,536 steps, and all the pixels at one step
+  are land or sea together. So even a large map can miss the request by a few hundred-thousandths:
+  `--land 0.5 --size 2000` reaches 0.499978, and the legend says so. Finer steps would come nearer,
+  but would shift the coast of nearly every planet that people have, so they're as they were.
+- **Should a run that fails keep the earlier planet whole?** A full disk or Ctrl-C can leave the old
+  map without its globe, or the legend that has its seed. Drawing both pictures before replacing
+  anything would mostly prevent that, but needs room for both planets. It could also keep the
+  permissions of the globe and the legend, which a new run resets, unlike the map's.
 
 ## Rules that must always hold
 1. The globe and the map have the same coastlines: a globe pixel has the color of the map pixel
@@ -24,6 +31,7 @@ None.
   as 180° W, which is what the legend calls it.
 - Sea level is set from the map's own pixels. So a seed has the same ground at every size, but its
   coast can shift slightly, and a tiny map can miss the requested fraction by a lot.
+- A sea level is one of the 65,536 steps of height, or is above them all.
 - If two sea levels come equally near the request, the one with less land is used.
 - A point on the edge between map pixels belongs to the one to its south and east. The point under a
   globe pixel is rounded to a trillionth of a degree first.
@@ -35,4 +43,5 @@ None.
   The shares are of the land and sea that were requested, even if a tiny map misses those.
 - The folder is made if it's missing, and its three files are replaced without asking. The earlier
   globe and legend are removed before the new map is saved, so a run that's cut short may leave only
-  some of the three. A second run into the same folder waits for the first.
+  some of the three. If it's killed, it may also leave a hidden, half-saved file, which the next run
+  removes. A second run into the same folder waits for the first.

@@ -28,7 +28,8 @@ exit code is 2 for a wrong option, and 1 if something couldn't be written.
 These hold for every seed, size and request, in a run that doesn't panic.
 
 **The land.** Here a pixel is land if its color isn't blue, and it weighs the area that's worked out
-for its row. That those weights are the true areas on the sphere is only tested.
+for its row. That those weights are the true areas on the sphere is only tested. Heights, and so sea
+levels, are in 65,536 steps. That the steps are fine enough to come near the request is only tested.
 - The legend's "Land reached" is the share of the map's pixels that's land, to the nearest millionth.
 - No other sea level would bring that share nearer to the request. Of two that come equally near,
   the one with less land is used. Rounding `--land` to a millionth, before that, is only tested.
@@ -43,7 +44,7 @@ for its row. That those weights are the true areas on the sphere is only tested.
   half-pixels, is within the squared disk radius. Every other pixel is the background.
 - Each pixel of the disk has the color of the map pixel that covers the position worked out for it,
   and a position on an edge belongs to the pixel to its south and east. Working out that position is
-  only tested, against the textbook formulas.
+  only tested, against the textbook formulas, to a trillionth of a degree.
 
 The proofs stop at each row's bytes and the legend's text. Putting those into the files, in order
 and under the right header, is only tested.
@@ -52,9 +53,9 @@ and under the right header, is only tested.
 - The ground is continuous across the date line and the poles, and is as rough there as elsewhere.
   That's tested on the heights, and on the saved maps of 100 seeds.
 - The saved map has the land that was requested, and that the legend reports, by true area.
-- The colors go by height, and each has its share of the land or of the sea.
-- The saved images agree pixel for pixel, and the globe faces the chosen position. A pole in its
-  middle shows the map pixel just east of longitude 0.
+- The colors go by height, and each comes as near to its share of the land or of the sea as it can.
+- The saved images agree pixel for pixel, even within a microdegree of a map pixel's edge, and the
+  globe faces the chosen position. A pole in its middle shows the map pixel just east of longitude 0.
 - A seed has the same ground at every size, and the view doesn't change the map.
 - The same options give the same files, on one core or on several.
 - The options' defaults, limits and rounding, and the rest of the legend's text.
