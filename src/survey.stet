@@ -128,6 +128,8 @@ pub fn Survey.level_for(self, share: FineShare) -> Size {
     invariant area_above == @areas[level..].sum()
     invariant 0 <= best <= @areas.size and best_miss == miss(@areas, best, share)
     invariant every tried in level..=@areas.size { best_miss <= miss(@areas, tried, share) }
+
+    // Only a strictly nearer level replaces the best, so a tie stays with the higher one.
     invariant every tried in best + 1..=@areas.size { best_miss < miss(@areas, tried, share) }
 
     area_above += @areas[level]
