@@ -1,14 +1,7 @@
 # Notes
 
 ## Open questions
-- **Should sea level have finer steps?** Heights are in 65,536 steps, and all the pixels at one step
-  are land or sea together. So even a large map can miss the request by a few hundred-thousandths:
-  `--land 0.5 --size 2000` reaches 0.499978, and the legend says so. Finer steps would come nearer,
-  but would shift the coast of nearly every planet that people have, so they're as they were.
-- **Should a run that fails keep the earlier planet whole?** A full disk or Ctrl-C can leave the old
-  map without its globe, or the legend that has its seed. Drawing both pictures before replacing
-  anything would mostly prevent that, but needs room for both planets. It could also keep the
-  permissions of the globe and the legend, which a new run resets, unlike the map's.
+None.
 
 ## Rules that must always hold
 1. The globe and the map have the same coastlines: a globe pixel has the color of the map pixel
@@ -21,6 +14,11 @@
    half-pixels, is within the squared disk radius.
 6. The globe faces the latitude and longitude that I chose, with north up and east to the right.
 7. The same options always give me the same files.
+8. Every land pixel of the map is in exactly one mass, and no sea pixel is in any. Two land pixels
+   are in the same mass exactly when I can walk from one to the other over land.
+9. Before rounding, the masses' areas add up exactly to the map's land, and `masses.ppm` has the
+   map's coastlines, pixel for pixel.
+10. A mass's position is always on that mass, never in the sea or on another.
 
 ## Other rules
 - One size N gives a map of 2N by N pixels, and a globe of N by N whose disk has a radius of N
@@ -31,7 +29,9 @@
   as 180° W, which is what the legend calls it.
 - Sea level is set from the map's own pixels. So a seed has the same ground at every size, but its
   coast can shift slightly, and a tiny map can miss the requested fraction by a lot.
-- A sea level is one of the 65,536 steps of height, or is above them all.
+- A sea level is one of the 65,536 steps of height, or is above them all. The steps stay as they
+  are, because people keep their seeds, though even a large map can miss the request by a few
+  hundred-thousandths.
 - If two sea levels come equally near the request, the one with less land is used.
 - A point on the edge between map pixels belongs to the one to its south and east. The point under a
   globe pixel is rounded to a trillionth of a degree first.
@@ -41,7 +41,25 @@
 - Colors go by shares of the land and of the sea, and not by fixed heights or by climate. The highest
   2% of the land is snow, even on a planet of small islands, as nearly as the map's pixels allow.
   The shares are of the land and sea that were requested, even if a tiny map misses those.
-- The folder is made if it's missing, and its three files are replaced without asking. The earlier
-  globe and legend are removed before the new map is saved, so a run that's cut short may leave only
-  some of the three. If it's killed, it may also leave a hidden, half-saved file, which the next run
-  removes. A second run into the same folder waits for the first.
+- A walk goes from a pixel to one that shares a side with it, also across the date line. It can't
+  go through a corner or a pole.
+- A mass's share is by true area, and is rounded by itself, like "Land reached". So is "Other land".
+  Masses are numbered by their rounded shares, and equal ones by their first pixels in reading
+  order: rows from the north, each from 180° W.
+- A mass's position is the centre of one of its pixels, rounded north and west to a microdegree.
+  That's the pixel nearest, in a straight line, to the average in space of its pixels' centres,
+  weighted by area. Of those within a millionth of a radius of the least distance, it's the first in
+  reading order.
+- In `masses.ppm`, listed masses 1 to 8 are #e6194b, #3cb44b, #ffe119, #f58231, #c832a0, #9a6324,
+  #aaffc3 and #fabed4. All other land is #a09c94, and the sea is #11366c.
+- `--face` gives exactly the files that the mass's position would, as `--lat` and `--lon`.
+- A wrong option prints nothing on standard output, and makes or changes nothing on disk. That
+  includes a `--masses` or `--face` that isn't a whole number of 1 or more, `--face` with `--lat` or
+  `--lon`, even if that's 0, and a mass that the planet doesn't have. Then the message says how many
+  it has.
+- With `--masses` and `--face`, size 4096 takes at most twice as long as without, and under 100 MB.
+- The folder is made if it's missing, and its files are replaced without asking. They needn't keep
+  their permissions. The earlier legend, globe and `masses.ppm` are removed before the new map is
+  saved, with or without `--masses`. So a run that's cut short may leave only some of the files, but
+  never those of two planets. If it's killed, it may also leave a hidden, half-saved file, which the
+  next run removes. A second run into the same folder waits for the first.
