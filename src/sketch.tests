@@ -38,3 +38,28 @@ pub fn Sketch.cells(self) -> List<Cell> {
 pub fn Sketch.strips(self) -> Strips {
   Strips.of_rows(@grid(), row => @rows[row].bytes.map(mark => mark == '#'))
 }
+
+// The slow model: walks from each land cell that hasn't been reached, a step at a time. The groups
+// come in the order of their first cells, and each is in reading order.
+pub fn Sketch.walk(self) -> List<List<Cell>> {
+  width = 2 * @rows.size
+  var groups = List<List<Cell>>(), seen = Set<Cell>()
+  for start in @cells() {
+    var group = List<Cell>(), waiting: List<Cell> = [start]
+    while waiting.pop() is some(cell) {
+      if not @grid().has(cell) or not @is_land(cell) or seen.has(cell) { continue }
+
+      seen.add(cell)
+      group.push(cell)
+      for (east, south) in [(1, 0), (-1, 0), (0, 1), (0, -1)] {
+        waiting.push(Cell { column: (cell.column + east).floor_mod(width), row: cell.row + south })
+      }
+    }
+
+    if not group.is_empty() {
+      groups.push(group.sorted_by(cell => (cell.row, cell.column)))
+    }
+  }
+
+  groups
+}
