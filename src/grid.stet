@@ -79,6 +79,12 @@ pub fn Grid.cell_area(self, row: Int) -> Size {
   area.ceil().to_int(1, 1 << 34) else panic("no row is centred on a pole")
 }
 
+pub fn Grid.surface_area(self) -> Int {
+  var area = 0
+  for row in 0..@rows { area += @cell_area(row) * @columns() }
+  area
+}
+
 // This is for claims, whose sums need a value even from a call that panics. That value is none.
 pub fn Grid.known_area(self, row: Int) -> Size? { @cell_area(row) }
 

@@ -1,7 +1,7 @@
 // Joins the strips of land into regions, each of which is all that can be reached on foot.
 import graph { UnionFind }
 import ./grid { Cell, Grid }
-import ./strips { Strips }
+import ./strips { Strip, Strips }
 
 // A region's label is the index of its first strip, so labels go by reading order.
 pub type Label = Size
@@ -35,3 +35,8 @@ fn west_north_and_south(grid: Grid, cell: Cell) -> [Cell; 3] {
 
 // Returns the label of the region that has the cell, or none if it isn't land.
 pub fn Regions.label_at(self, cell: Cell) -> Label? { @labels[try @strips.index_at(cell)] }
+
+// Returns each region's strips, in reading order.
+pub fn Regions.strips_by_label(self) -> Map<Label, List<Strip>> {
+  @strips.all.group_by(strip => @label_at(strip.first_cell()) else panic("a strip is land"))
+}

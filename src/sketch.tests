@@ -1,4 +1,5 @@
 // Small maps for tests, drawn by hand or generated, with shapes that a planet would seldom have.
+import math { pi }
 import random
 import ./grid { Cell, Grid }
 import ./strips { Strips }
@@ -62,4 +63,16 @@ pub fn Sketch.walk(self) -> List<List<Cell>> {
   }
 
   groups
+}
+
+// Returns the exact share of the sphere that the cells cover.
+pub fn Sketch.true_share(self, cells: [Cell]) -> F64 {
+  step = pi / F64(@rows.size)
+  var share = 0.0
+  for cell in cells {
+    ring = ((step * F64(cell.row)).cos() - (step * F64(cell.row + 1)).cos()) / 2.0
+    share += ring / F64(2 * @rows.size)
+  }
+
+  share
 }

@@ -11,6 +11,8 @@ pub fn Strip.first_cell(self) -> Cell { Cell { column: @start, row: @row } }
 
 pub fn Strip.has(self, cell: Cell) -> Bool { cell.row == @row and @start <= cell.column < @end }
 
+pub fn Strip.area(self, grid: Grid) -> Int { grid.cell_area(@row) * (@end - @start) }
+
 // Whether the whole strip comes before the cell in reading order.
 fn Strip.is_before(self, cell: Cell) -> Bool {
   @row < cell.row or (@row == cell.row and @end <= cell.column)

@@ -162,5 +162,10 @@ pub fn Survey.share_above(self, level: Size) -> Share {
   require level <= @areas.size
   claim 2 * miss(@areas, level, 100 * result) <= 100 * @areas.sum()
 
-  @areas[level..].sum().mul_div(whole, @areas.sum(), :half_up) else panic("a planet has some area")
+  share_of(@areas[level..].sum(), @areas.sum())
+}
+
+// Returns an area's share of the whole surface, to the nearest millionth.
+pub fn share_of(area: Int, surface: Int) -> Share {
+  area.mul_div(whole, surface, :half_up) else panic("a planet has some area")
 }
