@@ -1,9 +1,12 @@
-// A planet's land masses: how large each one is, and the order that they're numbered in.
+// A planet's land masses: how large each one is, where it is, and the order that they're numbered
+// in.
+import ./middle { Centres }
 import ./regions { Label, Regions }
+import ./sphere { Position }
 import ./strips { Strips }
 import ./survey { Share, share_of }
 
-pub data Mass { label: Label, area: Int, share: Share }
+pub data Mass { label: Label, area: Int, share: Share, position: Position }
 
 // Mass number 1 is the first in `all`.
 pub type Masses { regions: Regions, surface: Int, pub readonly all: List<Mass> }
@@ -11,10 +14,12 @@ pub type Masses { regions: Regions, surface: Int, pub readonly all: List<Mass> }
 pub fn Masses.of(take land: Strips) -> Masses {
   grid = land.grid
   surface = grid.surface_area()
+  centres = Centres.of(grid)
   regions = Regions.of(land)
   var all = regions.strips_by_label().map((label, strips) => {
     area = strips.sum(strip => strip.area(grid))
-    Mass { label, area, share: share_of(area, surface) }
+    position = grid.centre_of(centres.middle_of(strips))
+    Mass { label, area, share: share_of(area, surface), position }
   })
 
   // It's the rounded share that counts, so two masses that look equal are always in reading order.

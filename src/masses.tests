@@ -58,3 +58,15 @@ test "all the masses together have the planet's share of land" (
   planet = Planet.new(seed, land, Grid { rows: size })
   expect Masses.of(Strips.of(planet)).share_after(0) == planet.land
 }
+
+test "a mass's position is the centre of the cell that the slow model picks" (
+  seed: u64,
+  size: SketchSize,
+  tenths: Tenths,
+) {
+  sketch = Sketch.random(seed, size, tenths)
+  masses = Masses.of(sketch.strips())
+  for mass in masses.all {
+    expect mass.position == sketch.grid().centre_of(sketch.middle_of(masses.cells_of(mass, sketch)))
+  }
+}

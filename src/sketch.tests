@@ -1,6 +1,7 @@
 // Small maps for tests, drawn by hand or generated, with shapes that a planet would seldom have.
 import math { pi }
 import random
+import vectors { Vec3, vec3 }
 import ./grid { Cell, Grid }
 import ./strips { Strips }
 
@@ -75,4 +76,21 @@ pub fn Sketch.true_share(self, cells: [Cell]) -> F64 {
   }
 
   share
+}
+
+// The slow model of a mass's position, in the ticket's words. The cells are in reading order.
+pub fn Sketch.middle_of(self, cells: [Cell]) -> Cell {
+  var average = vec3(0.0, 0.0, 0.0)
+  whole_area = @true_share(cells)
+  for cell in cells { average += @point(cell) * (@true_share([cell]) / whole_area) }
+
+  distances = cells.map(cell => (@point(cell) - average).length())
+  least = distances.min_by(distance => distance) else panic("a mass has a cell")
+  cells[distances.find_where(distance => distance - least <= 1e-6) else panic("one is the least")]
+}
+
+fn Sketch.point(self, cell: Cell) -> Vec3<F64> {
+  from_pole = pi * (F64(cell.row) + 0.5) / F64(@rows.size)
+  around = pi * (F64(cell.column) + 0.5) / F64(@rows.size)
+  vec3(from_pole.sin() * around.cos(), from_pole.sin() * around.sin(), from_pole.cos())
 }

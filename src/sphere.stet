@@ -24,9 +24,10 @@ pub type Point = Vec3<F64>
 // Returns the angle's cosine as x, and its sine as y.
 pub fn direction(angle: Int) -> Vec2<F64> { space.direction_from_degrees(F64(angle) / F64(degree)) }
 
-pub fn Position.point(self) -> Point {
-  up = direction(@latitude)
-  around = direction(@longitude)
+pub fn Position.point(self) -> Point { point_from(direction(@latitude), direction(@longitude)) }
+
+// Takes the directions of a latitude and of a longitude.
+pub fn point_from(up: Vec2<F64>, around: Vec2<F64>) -> Point {
   vec3(up.x * around.x, up.x * around.y, up.y)
 }
 
