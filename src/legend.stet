@@ -1,4 +1,5 @@
 // The text that goes with the pictures: how much land there is, and what the colors mean.
+import ./masses { Masses }
 import ./planet { Planet }
 import ./ppm { Color }
 import ./sphere { Position }
@@ -14,7 +15,7 @@ pub fn write(seed: u64, requested: Share, planet: Planet, facing: Position) -> T
 
   var text = """
     Seed            {seed}
-    Globe faces     {degrees(facing.latitude, "N", "S")}, {degrees(facing.longitude, "E", "W")}
+    Globe faces     {coordinates(facing)}
     Land requested  {Millionths.units(requested)}
     Land reached    {Millionths.units(planet.land)}
 
@@ -27,6 +28,22 @@ pub fn write(seed: u64, requested: Share, planet: Planet, facing: Position) -> T
   }
 
   text
+}
+
+// Returns the list of masses that ends the legend, with the blank line before it.
+pub fn write_masses(found: Masses, count: Int) -> Text {
+  var text = "\nLand masses     {found.all.size}\n"
+  for index, mass in found.listed(count) {
+    number = "{index + 1}".pad_start(3)
+    color = hex(masses.color_of(index))
+    text.add("{number}  {color}  {Millionths.units(mass.share)}  {coordinates(mass.position)}\n")
+  }
+
+  text + "Other land      {Millionths.units(found.share_after(count))}\n"
+}
+
+fn coordinates(position: Position) -> Text {
+  "{degrees(position.latitude, "N", "S")}, {degrees(position.longitude, "E", "W")}"
 }
 
 fn degrees(angle: Int, positive: Str, negative: Str) -> Text {

@@ -4,14 +4,34 @@ import ./globe { View }
 import ./grid { Grid, ImageSize }
 import ./legend
 import ./map
+import ./masses { Masses }
 import ./planet { Planet }
 import ./ppm { Color }
 import ./sphere { Position }
+import ./strips { Strips }
 import ./survey { Share, whole }
 
 type Fraction = F64 where 0.0 <= it <= 1.0, "has to be from 0 to 1"
 type DegreesNorth = F64 where -90.0 <= it <= 90.0, "has to be from -90 to 90"
 type DegreesEast = F64 where -180.0 <= it <= 180.0, "has to be from -180 to 180"
+
+// A whole number of 1 or more, however large.
+data Count { value: Int } where value >= 1
+
+Count is Shown, FromText {
+  misfit = "has to be a whole number of 1 or more"
+
+  fn text(self) -> Text { "{@value}" }
+
+  fn read(text: Str) -> Count? {
+    digits = text.trim_prefix("+")
+    if digits.is_empty() or not digits.bytes.all(byte => byte.is_digit()) { return none }
+
+    // No planet has as many masses as the largest Int, so any larger number means the same.
+    value = digits.to_int() else Int.max_value()
+    if value >= 1 { Count { value } } else { none }
+  }
+}
 
 // Makes a planet, and saves map.ppm, globe.ppm and legend.txt in FOLDER. It prints the legend too.
 data Options {
@@ -21,6 +41,7 @@ data Options {
   size: ImageSize = 512,    // the images' height in pixels. The map is twice as wide
   lat: DegreesNorth = 0.0,  // the latitude that the globe faces. South is negative
   lon: DegreesEast = 0.0,   // the longitude that the globe faces. West is negative
+  masses: Count?,           // list this many of the largest land masses
 }
 
 Options is cli.Cli {
@@ -28,7 +49,8 @@ Options is cli.Cli {
   land as "--land FRACTION",
   size as "--size PIXELS",
   lat as "--lat DEGREES",
-  lon as "--lon DEGREES"
+  lon as "--lon DEGREES",
+  masses as "--masses COUNT"
 }
 
 fn to_share(fraction: Fraction) -> Share {
@@ -65,6 +87,7 @@ fn run(options: Options) {
   grid = Grid { rows: options.size }
   land = to_share(options.land)
   planet = Planet.new(options.seed, land, grid)
+  found: Masses? = if options.masses is none { none } else { Masses.of(Strips.of(planet)) }
 
   // A globe must never lie beside the map of another planet. So runs take turns, and an earlier
   // run's globe and legend go before its map is replaced, in case this run is cut short.
@@ -77,7 +100,11 @@ fn run(options: Options) {
   view = View.new(facing, options.size)
   save_image("{folder}/globe.ppm", view.size, view.size, y => globe.draw_row(planet, view, y))
 
-  text = legend.write(options.seed, land, planet, facing)
+  var text = legend.write(options.seed, land, planet, facing)
+  if options.masses is some(count) and found is some(all) {
+    text.add(legend.write_masses(all, count.value))
+  }
+
   io.save("{folder}/legend.txt", text)
   io.write_stdout(text)
 }

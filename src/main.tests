@@ -502,6 +502,11 @@ test "a value that's out of range is refused by name" with scenarios {
     ("--lon", "180.5"),
     ("--lon", "-180.5"),
     ("--lon", "-inf"),
+    ("--masses", "0"),
+    ("--masses", "-1"),
+    ("--masses", "-99999999999999999999"),
+    ("--masses", "1.5"),
+    ("--masses", "all"),
   )
   with_tool(() => {
     outcome = run_command("out {option} {value}")
@@ -535,5 +540,78 @@ test "a run that's cut short never leaves files of two planets side by side" wit
     is_new = left.all(name => read_file_bytes("out/{name}") == read_file_bytes("new/{name}"))
     expect is_old or is_new
     if outcome.exit_code == 0 { expect is_new and left == names }
+  })
+}
+
+// Returns what --masses adds to the legend, after the blank line. The rest has to be as without it.
+fn list_of_masses(options: Str) -> Text {
+  plain = run_command("plain {options.cut_text(" --masses").0}").stdout
+  outcome = run_command("out {options}")
+  expect outcome == CommandResult { stdout: read_legend("out") }
+  outcome.stdout.strip_prefix("{plain}\n") else panic("the legend's start has changed")
+}
+
+test "the largest masses are listed, and the rest are other land" with scenarios {
+  with_tool(() => {
+    expect list_of_masses("--seed 42 --land 0.35 --size 128 --lat 25 --lon -60 --masses 4") == """
+      Land masses     57
+        1  #e6194b  0.107558  38.671875 N, 56.953125 W
+        2  #3cb44b  0.086740  65.390625 S, 110.390625 W
+        3  #ffe119  0.079115  7.734375 N, 175.078125 W
+        4  #f58231  0.047130  0.703125 N, 33.046875 E
+      Other land      0.029521
+
+      """
+  })
+}
+
+test "all the masses are listed if there are fewer, and those after the eighth are gray"
+    with scenarios {
+  with_tool(() => {
+    expect list_of_masses("--seed 201 --size 6 --masses 20") == """
+      Land masses     11
+        1  #e6194b  0.056918  15 N, 165 E
+        2  #3cb44b  0.041667  15 N, 135 W
+        3  #ffe119  0.041667  15 N, 15 W
+        4  #f58231  0.036084  15 S, 75 E
+        5  #c832a0  0.036084  45 S, 15 W
+        6  #9a6324  0.020833  15 S, 75 W
+        7  #aaffc3  0.016747  75 S, 165 E
+        8  #fabed4  0.015251  45 N, 75 E
+        9  #a09c94  0.011165  75 N, 15 E
+       10  #a09c94  0.011165  75 N, 105 E
+       11  #a09c94  0.005582  75 N, 165 W
+      Other land      0.000000
+
+      """
+  })
+}
+
+test "an ocean world has no masses" with scenarios {
+  with_tool(() => {
+    expect list_of_masses("--land 0 --size 8 --masses 5") == """
+      Land masses     0
+      Other land      0.000000
+
+      """
+  })
+}
+
+test "a dry world is one mass, and all its pixels tie for its position" with scenarios {
+  with_tool(() => {
+    expect list_of_masses("--land 1 --size 4 --masses 2") == """
+      Land masses     1
+        1  #e6194b  1.000000  67.5 N, 157.5 W
+      Other land      0.000000
+
+      """
+  })
+}
+
+test "no count is too large" with scenarios {
+  count = each("+11", "9223372036854775807", "99999999999999999999")
+  with_tool(() => {
+    expect list_of_masses("--seed 201 --size 6 --masses {count}")
+      == list_of_masses("--seed 201 --size 6 --masses 20")
   })
 }

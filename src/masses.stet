@@ -1,10 +1,25 @@
 // A planet's land masses: how large each one is, where it is, and the order that they're numbered
 // in.
 import ./middle { Centres }
+import ./ppm { Color, rgb }
 import ./regions { Label, Regions }
 import ./sphere { Position }
 import ./strips { Strips }
 import ./survey { Share, share_of }
+
+// These are for the first masses that are listed.
+const colors = [
+  rgb(230, 25, 75),
+  rgb(60, 180, 75),
+  rgb(255, 225, 25),
+  rgb(245, 130, 49),
+  rgb(200, 50, 160),
+  rgb(154, 99, 36),
+  rgb(170, 255, 195),
+  rgb(250, 190, 212),
+]
+
+const other_land = rgb(160, 156, 148)
 
 pub data Mass { label: Label, area: Int, share: Share, position: Position }
 
@@ -27,9 +42,15 @@ pub fn Masses.of(take land: Strips) -> Masses {
   Masses { regions, surface, all }
 }
 
-// Returns the share of all the masses after the first `count`, which is rounded just once.
-pub fn Masses.share_after(self, count: Size) -> Share {
-  require count <= @all.size
+// Returns the first `count` masses, or all of them if there are fewer.
+pub fn Masses.listed(self, count: Int) -> [Mass] { @all[..min(count, @all.size)] }
 
-  share_of(@all[count..].sum(mass => mass.area), @surface)
+// Returns the share of all the masses after the first `count`, which is rounded just once.
+pub fn Masses.share_after(self, count: Int) -> Share {
+  share_of(@all[@listed(count).size..].sum(mass => mass.area), @surface)
+}
+
+// Returns the color of the listed mass that has this index.
+pub fn color_of(index: Size) -> Color {
+  if index < colors.size { colors[index] } else { other_land }
 }
