@@ -41,7 +41,7 @@ data Options {
   size: ImageSize = 512,    // the images' height in pixels. The map is twice as wide
   lat: DegreesNorth = 0.0,  // the latitude that the globe faces. South is negative
   lon: DegreesEast = 0.0,   // the longitude that the globe faces. West is negative
-  masses: Count?,           // list this many of the largest land masses
+  masses: Count?,           // list this many of the largest land masses, and save masses.ppm
 }
 
 Options is cli.Cli {
@@ -89,11 +89,12 @@ fn run(options: Options) {
   planet = Planet.new(options.seed, land, grid)
   found: Masses? = if options.masses is none { none } else { Masses.of(Strips.of(planet)) }
 
-  // A globe must never lie beside the map of another planet. So runs take turns, and an earlier
-  // run's globe and legend go before its map is replaced, in case this run is cut short.
+  // No file may ever lie beside the map of another planet. So runs take turns, and an earlier run's
+  // other files go before its map is replaced, in case this run is cut short.
   _lock = io.lock("{folder}/")
   io.remove("{folder}/legend.txt")
   io.remove("{folder}/globe.ppm")
+  io.remove("{folder}/masses.ppm")
   save_image("{folder}/map.ppm", grid.columns(), grid.rows, row => map.draw_row(planet, row))
 
   facing = Position.from_degrees(options.lat, options.lon)
@@ -102,6 +103,12 @@ fn run(options: Options) {
 
   var text = legend.write(options.seed, land, planet, facing)
   if options.masses is some(count) and found is some(all) {
+    save_image(
+      "{folder}/masses.ppm",
+      grid.columns(),
+      grid.rows,
+      row => all.draw_row(count.value, row),
+    )
     text.add(legend.write_masses(all, count.value))
   }
 

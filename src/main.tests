@@ -4,6 +4,7 @@ import math { pi }
 import server/scenarios { CommandResult, check_concurrent, read_file, read_file_bytes, run_command }
 import ./grid { Cell }
 import ./relief { Relief }
+import ./sketch { Sketch }
 import ./terrain { Terrain }
 
 fn with_tool(scene: fn()) { scenarios.run(main, autostart: false, scene) }
@@ -524,18 +525,21 @@ test "a folder that can't be made is reported" with scenarios {
 }
 
 test "two runs into one folder act as if one ran after the other" with scenarios {
-  with_tool(() => check_concurrent("out --seed 1 --size 3", "out --seed 2 --size 3"))
+  (first, second) = (each("", " --masses 2"), each("", " --masses 3"))
+  with_tool(() => check_concurrent("out --seed 1 --size 3{first}", "out --seed 2 --size 3{second}"))
 }
 
 test "a run that's cut short never leaves files of two planets side by side" with scenarios {
+  (earlier, later) = (each("", " --masses 2"), each("", " --masses 3"))
   with_tool(() => {
-    make("out --seed 1 --size 3")
-    make("old --seed 1 --size 3")
-    make("new --seed 2 --size 3")
-    outcome = simulate(() => run_command("out --seed 2 --size 3"))
+    make("out --seed 1 --size 3{earlier}")
+    make("old --seed 1 --size 3{earlier}")
+    make("new --seed 2 --size 3{later}")
+    outcome = simulate(() => run_command("out --seed 2 --size 3{later}"))
 
-    names: List<Text> = ["map.ppm", "globe.ppm", "legend.txt"]
-    left = names.filter(name => read_file_bytes("out/{name}") is not none)
+    var names: List<Text> = ["map.ppm", "globe.ppm", "legend.txt"]
+    left = (names + ["masses.ppm"]).filter(name => read_file_bytes("out/{name}") is not none)
+    if later != "" { names.push("masses.ppm") }
     is_old = left.all(name => read_file_bytes("out/{name}") == read_file_bytes("old/{name}"))
     is_new = left.all(name => read_file_bytes("out/{name}") == read_file_bytes("new/{name}"))
     expect is_old or is_new
@@ -613,5 +617,85 @@ test "no count is too large" with scenarios {
   with_tool(() => {
     expect list_of_masses("--seed 201 --size 6 --masses {count}")
       == list_of_masses("--seed 201 --size 6 --masses 20")
+  })
+}
+
+fn Image.sketch(self) -> Sketch {
+  rows = List.filled_by(@height, y => {
+    List.filled_by(@width, x => if @is_land(x, y) { "#" } else { "." }).join("")
+  })
+
+  Sketch { rows }
+}
+
+// Returns the map pixel that covers a position such as "15 N, 135 W".
+fn Image.cell_at(self, position: Str) -> Cell {
+  [lat, north, lon, east] = position.words().list() else panic("a position has four words")
+  from_pole = 90.0
+    - (lat.to_float() else panic("a number")) * if north == "N," { 1.0 } else { -1.0 }
+  around = 180.0 + (lon.to_float() else panic("a number")) * if east == "E" { 1.0 } else { -1.0 }
+  Cell {
+    column: (around / 360.0 * F64(@width)).floor().to_int() else panic("it's finite"),
+    row: (from_pole / 180.0 * F64(@height)).floor().to_int() else panic("it's finite"),
+  }
+}
+
+// The colors are written out again here, so that a slip in masses.stet can't change both.
+fn expect_masses_of_the_map(seed: u64, land: Share, size: Int, count: Int) {
+  colors = ["e6194b", "3cb44b", "ffe119", "f58231", "c832a0", "9a6324", "aaffc3", "fabed4"]
+  lines = list_of_masses("--seed {seed} --land {F64(land) / 1e6} --size {size} --masses {count}")
+    .lines()
+    .map(line => Text(line))
+  flat = read_image("out/map.ppm", 2 * size, size)
+  expect flat == read_image("plain/map.ppm", 2 * size, size)
+  expect read_image("out/globe.ppm", size, size) == read_image("plain/globe.ppm", size, size)
+
+  sketch = flat.sketch()
+  var groups = sketch.walk()
+  expect lines[0] == "Land masses     {groups.size}"
+  expect lines.size == min(count, groups.size) + 2
+
+  var expected =
+    sketch.cells().map(cell => Text(if sketch.is_land(cell) { "a09c94" } else { "11366c" }))
+  for index, line in lines[1..lines.size - 1] {
+    color = colors.get(index) else "a09c94"
+    expect line[..14] == "{index + 1}".pad_start(3) + "  #{color}  "
+
+    position = flat.cell_at(line[24..])
+    at = groups.find_where(group => group.has(position)) else panic("it's on a mass of its own")
+    cells = groups.remove(at)
+    expect position == sketch.middle_of(cells)
+    expect ((line[14..22].to_float() else panic("a share")) - sketch.true_share(cells)).abs()
+      < 0.51e-6
+    for cell in cells { expected[cell.row * flat.width + cell.column] = color }
+  }
+
+  other = lines[lines.size - 1].strip_prefix("Other land      ")?.to_float() else panic("a share")
+  expect (other - sketch.true_share(groups.join([]))).abs() < 0.51e-6
+  expect read_image("out/masses.ppm", 2 * size, size).bytes.chunks(3).map(pixel => codec.hex(pixel))
+    == expected
+}
+
+test "the list and masses.ppm show the masses that walking finds on the saved map" (
+  seed: u64,
+  land: Share,
+  size: SmallSize,
+  count: SmallSize,
+) with scenarios {
+  with_tool(() => expect_masses_of_the_map(seed, land, size, count))
+}
+
+// This planet has 32 masses.
+test "only the first eight of the listed masses have colors of their own" with scenarios {
+  count = each(1, 7, 8, 9, 40)
+  with_tool(() => expect_masses_of_the_map(6, 300_000, 64, count))
+}
+
+test "a run without --masses removes an earlier masses.ppm" with scenarios {
+  with_tool(() => {
+    make("out --size 3 --masses 1")
+    expect read_file_bytes("out/masses.ppm") is not none
+    make("out --size 3")
+    expect read_file_bytes("out/masses.ppm") is none
   })
 }

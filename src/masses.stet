@@ -1,5 +1,7 @@
 // A planet's land masses: how large each one is, where it is, and the order that they're numbered
 // in.
+import parallel
+import ./grid { Cell }
 import ./middle { Centres }
 import ./ppm { Color, rgb }
 import ./regions { Label, Regions }
@@ -20,6 +22,7 @@ const colors = [
 ]
 
 const other_land = rgb(160, 156, 148)
+const sea = rgb(17, 54, 108)
 
 pub data Mass { label: Label, area: Int, share: Share, position: Position }
 
@@ -53,4 +56,16 @@ pub fn Masses.share_after(self, count: Int) -> Share {
 // Returns the color of the listed mass that has this index.
 pub fn color_of(index: Size) -> Color {
   if index < colors.size { colors[index] } else { other_land }
+}
+
+fn Masses.pixel(self, count: Int, cell: Cell) -> Color {
+  label = @regions.label_at(cell) else return sea
+  index =
+    @listed(min(count, colors.size)).find_where(mass => mass.label == label) else return other_land
+  color_of(index)
+}
+
+// Draws a row of the map of masses, on which the first `count` are listed.
+pub fn Masses.draw_row(self, count: Int, row: Int) -> List<Color> {
+  parallel.filled_by(@regions.strips.grid.columns(), column => @pixel(count, Cell { column, row }))
 }
