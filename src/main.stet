@@ -1,5 +1,6 @@
 import cli
 import io
+import system
 import ./globe { View }
 import ./grid { Grid, ImageSize }
 import ./legend
@@ -36,13 +37,14 @@ Count is Shown, FromText {
 // Makes a planet, and saves map.ppm, globe.ppm and legend.txt in FOLDER. It prints the legend too.
 data Options {
   folder: cli.File,
-  seed: u64 = 1,            // which planet to make
-  land: Fraction = 0.3,     // the share of the surface that's land, from 0 to 1
-  size: ImageSize = 512,    // the images' height in pixels. The map is twice as wide
-  lat: DegreesNorth = 0.0,  // the latitude that the globe faces. South is negative
-  lon: DegreesEast = 0.0,   // the longitude that the globe faces. West is negative
-  masses: Count?,           // list this many of the largest land masses, and save masses.ppm
-}
+  seed: u64 = 1,          // which planet to make
+  land: Fraction = 0.3,   // the share of the surface that's land, from 0 to 1
+  size: ImageSize = 512,  // the images' height in pixels. The map is twice as wide
+  lat: DegreesNorth?,     // the latitude that the globe faces. South is negative (0 by default)
+  lon: DegreesEast?,      // the longitude that the globe faces. West is negative (0 by default)
+  masses: Count?,         // list this many of the largest land masses, and save masses.ppm
+  face: Count?,           // turn the globe to this land mass, in place of --lat and --lon
+} where face is none or (lat is none and lon is none), "--face can't be given with --lat or --lon"
 
 Options is cli.Cli {
   folder as "FOLDER",
@@ -50,8 +52,11 @@ Options is cli.Cli {
   size as "--size PIXELS",
   lat as "--lat DEGREES",
   lon as "--lon DEGREES",
-  masses as "--masses COUNT"
+  masses as "--masses COUNT",
+  face as "--face NUMBER"
 }
+
+data NoSuchMass { mass_count: Int }
 
 fn to_share(fraction: Fraction) -> Share {
   (fraction * F64(whole)).round().to_int(0, whole) else panic("a fraction is from 0 to 1")
@@ -81,13 +86,24 @@ fn run(options: Options) {
     last Planet.new returned made and identical(made, described)
   }
 
+  // A folder that can't be made is reported before the long work. But --face may yet turn out to be
+  // a wrong option, which mustn't leave a folder behind.
   folder = options.folder.path()
-  io.make_folders(folder)
+  if options.face is none { io.make_folders(folder) }
 
   grid = Grid { rows: options.size }
   land = to_share(options.land)
   planet = Planet.new(options.seed, land, grid)
-  found: Masses? = if options.masses is none { none } else { Masses.of(Strips.of(planet)) }
+  needs_masses = options.masses is not none or options.face is not none
+  found: Masses? = if needs_masses { Masses.of(Strips.of(planet)) } else { none }
+
+  var facing = Position.from_degrees(options.lat else 0.0, options.lon else 0.0)
+  if options.face is some(number) and found is some(land_masses) {
+    mass = land_masses.all.get(number.value - 1)
+      else fail NoSuchMass { mass_count: land_masses.all.size }
+    facing = mass.position
+    io.make_folders(folder)
+  }
 
   // No file may ever lie beside the map of another planet. So runs take turns, and an earlier run's
   // other files go before its map is replaced, in case this run is cut short.
@@ -97,19 +113,16 @@ fn run(options: Options) {
   io.remove("{folder}/masses.ppm")
   save_image("{folder}/map.ppm", grid.columns(), grid.rows, row => map.draw_row(planet, row))
 
-  facing = Position.from_degrees(options.lat, options.lon)
   view = View.new(facing, options.size)
   save_image("{folder}/globe.ppm", view.size, view.size, y => globe.draw_row(planet, view, y))
 
   var text = legend.write(options.seed, land, planet, facing)
-  if options.masses is some(count) and found is some(all) {
-    save_image(
-      "{folder}/masses.ppm",
-      grid.columns(),
-      grid.rows,
-      row => all.draw_row(count.value, row),
-    )
-    text.add(legend.write_masses(all, count.value))
+  if options.masses is some(count) and found is some(land_masses) {
+    save_image("{folder}/masses.ppm", grid.columns(), grid.rows, row => {
+      land_masses.draw_row(count.value, row)
+    })
+
+    text.add(legend.write_masses(land_masses, count.value))
   }
 
   io.save("{folder}/legend.txt", text)
@@ -118,7 +131,15 @@ fn run(options: Options) {
 
 fn main() -> u8 {
   options = cli.read<Options>("planet") catch e { return cli.report(e) }
-  run(options) catch e { return io.report(1, "planet: {e}") }
+  run(options) catch e {
+    return match e {
+      NoSuchMass(refusal) => {
+        has = refusal.mass_count.with_noun("land mass", "land masses")
+        cli.report(cli.invalid("planet", "--face: this planet has {system.unquoted_line(has)}"))
+      }
+      io.Error(reason) => io.report(1, "planet: {reason}")
+    }
+  }
 
   0
 }

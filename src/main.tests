@@ -508,6 +508,9 @@ test "a value that's out of range is refused by name" with scenarios {
     ("--masses", "-99999999999999999999"),
     ("--masses", "1.5"),
     ("--masses", "all"),
+    ("--face", "0"),
+    ("--face", "-1"),
+    ("--face", "1.5"),
   )
   with_tool(() => {
     outcome = run_command("out {option} {value}")
@@ -697,5 +700,96 @@ test "a run without --masses removes an earlier masses.ppm" with scenarios {
     expect read_file_bytes("out/masses.ppm") is not none
     make("out --size 3")
     expect read_file_bytes("out/masses.ppm") is none
+  })
+}
+
+test "the globe can face a mass that isn't listed" with scenarios {
+  with_tool(() => {
+    printed = run_command("out --seed 6 --size 64 --masses 2 --face 3").stdout
+    expect printed.lines()[..4].join("\n") == """
+      Seed            6
+      Globe faces     15.46875 S, 43.59375 W
+      Land requested  0.300000
+      Land reached    0.300061
+      """
+    expect printed.ends_with("""
+      abyss
+
+      Land masses     32
+        1  #e6194b  0.127974  9.84375 N, 43.59375 E
+        2  #3cb44b  0.073604  18.28125 N, 91.40625 W
+      Other land      0.098483
+
+      """)
+  })
+}
+
+fn files_in(folder: Str) -> List<List<u8>?> {
+  ["map.ppm", "globe.ppm", "masses.ppm", "legend.txt"].map(
+    name => read_file_bytes("{folder}/{name}")
+  )
+}
+
+fn expect_same_files(a: Str, b: Str) {
+  expect run_command("a {a}") == CommandResult { stdout: read_legend("a") }
+  make("b {b}")
+  expect files_in("a") == files_in("b")
+}
+
+// The first one's true longitude is 39.8571428…° E.
+test "--face gives the files of the mass's position, rounded north and west" with scenarios {
+  (planet, lat, lon) = each(
+    ("--seed 6 --size 70", "9", "39.857142"),
+    ("--land 1 --size 4 --masses 2", "67.5", "-157.5"),
+    ("--land 1 --size 7", "77.142858", "-167.142858"),
+  )
+  with_tool(() => expect_same_files("{planet} --face 1", "{planet} --lat {lat} --lon {lon}"))
+}
+
+test "every mass can be faced, as if by the position in its line of the list" (
+  seed: u64,
+  size: SmallSize,
+) with scenarios {
+  planet = "--seed {seed} --size {size}"
+  with_tool(() => {
+    list = list_of_masses("{planet} --masses 999")
+    for line in list.lines() {
+      [number, _, _, lat, north, lon, east] = line.words().list() else continue
+      (lat_sign, lon_sign) =
+        (if north == "S," { "-" } else { "" }, if east == "W" { "-" } else { "" })
+      options = planet + if seed % 2 == 0 { " --masses 2" } else { "" }
+      expect_same_files(
+        "{options} --face {number}",
+        "{options} --lat {lat_sign}{lat} --lon {lon_sign}{lon}",
+      )
+    }
+  })
+}
+
+test "a wrong --face or --masses makes and changes nothing" with scenarios {
+  (options, message) = each(
+    ("--seed 201 --size 6 --face 12", "--face: this planet has 11 land masses"),
+    ("--seed 201 --size 6 --face 12 --masses 20", "--face: this planet has 11 land masses"),
+    ("--seed 201 --size 6 --face 99999999999999999999", "--face: this planet has 11 land masses"),
+    ("--land 1 --size 2 --face 2", "--face: this planet has 1 land mass"),
+    ("--land 0 --size 2 --face 1", "--face: this planet has 0 land masses"),
+    ("--seed 6 --size 64 --face 1 --lat 0", "--face can't be given with --lat or --lon"),
+    ("--size 2 --lon 0 --face 1", "--face can't be given with --lat or --lon"),
+    ("--size 2 --face 0", "--face has to be a whole number of 1 or more"),
+    ("--size 2 --masses 2.0", "--masses has to be a whole number of 1 or more"),
+  )
+  with_tool(() => {
+    make("out --size 3 --masses 1")
+    before = files_in("out")
+    for folder in ["out", "new/out"] {
+      outcome = run_command("{folder} {options}")
+      expect outcome == CommandResult { exit_code: 2, stderr: "planet: {message} (see --help)\n" }
+    }
+
+    expect files_in("out") == before
+
+    // That would fail if there were a folder of this name.
+    scenarios.write_file("new", "")
+    expect run_command("new --size 1").stderr == "planet: \"new\": it isn't a folder\n"
   })
 }
