@@ -1,4 +1,5 @@
 import cli
+import file_trees
 import io
 import system
 import ./globe { View }
@@ -70,6 +71,17 @@ fn save_image(path: Path, width: Int, height: Int, draw_row: fn(Int) -> List<Col
   })
 }
 
+// A killed run can leave a hidden, half-saved file. The next save of that file would remove it, but
+// masses.ppm may never be saved again.
+fn remove_masses_image(folder: Path) {
+  io.remove("{folder}/masses.ppm")
+  for name in io.list_names(folder) {
+    if name.starts_with(".masses.ppm.") and file_trees.is_unfinished(name) {
+      io.remove("{folder}/{name}")
+    }
+  }
+}
+
 fn run(options: Options) {
   // One planet is made, as the options ask, and it's the one in both pictures and in the legend.
   claim Planet.new.calls.size <= 1
@@ -110,7 +122,7 @@ fn run(options: Options) {
   _lock = io.lock("{folder}/")
   io.remove("{folder}/legend.txt")
   io.remove("{folder}/globe.ppm")
-  io.remove("{folder}/masses.ppm")
+  remove_masses_image(folder)
   save_image("{folder}/map.ppm", grid.columns(), grid.rows, row => map.draw_row(planet, row))
 
   view = View.new(facing, options.size)

@@ -793,3 +793,16 @@ test "a wrong --face or --masses makes and changes nothing" with scenarios {
     expect run_command("new --size 1").stderr == "planet: \"new\": it isn't a folder\n"
   })
 }
+
+test "a run without --masses removes a half-saved masses.ppm, and no other file" with scenarios {
+  with_tool(() => {
+    half_saved = "out/.masses.ppm.0da1e4ff72638a34.saving~"
+    others = ["out/.masses.ppm.bak", "out/.notes.txt.0da1e4ff72638a34.saving~"]
+    make("out --size 1")
+    scenarios.write_file(half_saved, "P6")
+    for name in others { scenarios.write_file(name, "mine") }
+
+    make("out --size 1")
+    expect read_file(half_saved) is none and others.all(name => read_file(name) == "mine")
+  })
+}
