@@ -17,6 +17,18 @@ awk '/^Land reached/ { near = $3 > 0.3499 && $3 < 0.3501 } END { exit !near }' l
 test "$(cksum < map.ppm)" = "3652312641 24000017"
 test "$(cksum < globe.ppm)" = "3754373779 12000017"
 
+# A separate flood fill of the saved map, in long doubles, gave this list and this picture.
+"$PROGRAM" ../masses --seed 42 --land 0.35 --size 2000 --masses 3 --face 2 > printed
+cmp printed ../masses/legend.txt
+cmp map.ppm ../masses/map.ppm
+grep -qx "Globe faces     67.455 S, 111.645 W" printed
+test "$(tail -n 5 printed)" = "Land masses     556
+  1  #e6194b  0.107262  38.835 N, 56.385 W
+  2  #3cb44b  0.090862  67.455 S, 111.645 W
+  3  #ffe119  0.079506  7.425 N, 175.005 W
+Other land      0.072378"
+test "$(cksum < ../masses/masses.ppm)" = "4023743864 24000017"
+
 # A speck of land still has its snow, and a speck of sea its shallows. Here each has a share of just
 # over a pixel. They're the only colors with a byte of 250 and of 200.
 "$PROGRAM" speck --land 0.00004 --size 1000 > /dev/null
@@ -34,10 +46,20 @@ if command -v taskset > /dev/null; then
   first_core=$(taskset -cp $$ | sed 's/.*: *//; s/[-,].*//')
   taskset -c "$first_core" "$PROGRAM" one_core > /dev/null
   diff -r plain one_core
+  "$PROGRAM" listed --size 200 --masses 999 --face 2 > /dev/null
+  taskset -c "$first_core" "$PROGRAM" one_core --size 200 --masses 999 --face 2 > /dev/null
+  diff -r listed one_core
 fi
 
 code=0
 "$PROGRAM" refused --land 30 2> error || code=$?
 test "$code" -eq 2
 grep -qF -- "--land: has to be from 0 to 1" error
+test ! -e refused
+
+code=0
+"$PROGRAM" refused/deeper --seed 201 --size 6 --face 12 > printed 2> error || code=$?
+test "$code" -eq 2
+grep -qF "has 11 land masses" error
+test ! -s printed
 test ! -e refused
