@@ -22,14 +22,12 @@ test "the rest of the land is added up before it's rounded" {
 test "equal shares go by their first cells, even if the later mass is slightly larger" {
   // The first row has a speck at column 5, and the second has one at column 0, three times its
   // size.
-  grid = Grid { rows: 2000 }
-  masses = Masses.of(Strips.of_rows(grid, row => List.filled_by(grid.columns(), column => {
-    (row, column) == (0, 5) or (row, column) == (1, 0)
-  })))
+  specks = [Cell { column: 5, row: 0 }, Cell { column: 0, row: 1 }]
+  masses = Masses.of(Strips.where_true(Grid { rows: 2000 }, cell => specks.has(cell)))
 
   expect masses.all.map(mass => mass.share) == [0, 0]
   expect masses.all[0].area < masses.all[1].area
-  expect masses.regions.label_at(Cell { column: 5, row: 0 }) == masses.all[0].label
+  expect masses.regions.label_at(specks[0]) == masses.all[0].label
 }
 
 test "the masses are the groups that walking finds, with their true shares, largest first" (

@@ -37,9 +37,7 @@ pub fn Sketch.cells(self) -> List<Cell> {
   List.filled_by(width * @rows.size, i => Cell { column: i % width, row: i / width })
 }
 
-pub fn Sketch.strips(self) -> Strips {
-  Strips.of_rows(@grid(), row => @rows[row].bytes.map(mark => mark == '#'))
-}
+pub fn Sketch.strips(self) -> Strips { Strips.where_true(@grid(), cell => @is_land(cell)) }
 
 // The slow model: walks from each land cell that hasn't been reached, a step at a time. The groups
 // come in the order of their first cells, and each is in reading order.
