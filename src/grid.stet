@@ -1,4 +1,6 @@
 // The equirectangular grid, which divides the sphere into one cell for each pixel of the map.
+part proofs/grid
+
 import ./sphere { Latitude, Longitude, Position, full_turn, half_turn, microdegree, quarter_turn }
 
 // At this size a cell is two microdegrees across. In a smaller cell, the centre could round to a
@@ -80,8 +82,16 @@ pub fn Grid.cell_area(self, row: Int) -> Size {
 }
 
 pub fn Grid.surface_area(self) -> Int {
+  claim result == @total_area() and result > 0
+
   var area = 0
-  for row in 0..@rows { area += @cell_area(row) * @columns() }
+  for row in 0..@rows {
+    invariant area == @area_in_rows(row, _ => true) and area >= row
+
+    proof area_of_a_span(self, row, 2 * @rows, 0, 2 * @rows, _ => true)
+    area += @cell_area(row) * @columns()
+  }
+
   area
 }
 

@@ -24,15 +24,15 @@ pub fn draw_row(planet: Planet, row: Int) -> List<Color> {
 fn known_pixel(planet: Planet, cell: Cell) -> Color? { pixel(planet, cell) }
 
 // Land is read from the color alone, as someone who looks at the map would read it.
-spec fn shows_land(planet: Planet, cell: Cell) -> Bool {
+pub spec fn shows_land(planet: Planet, cell: Cell) -> Bool {
   known_pixel(planet, cell) is some(color) and color.blue < max(color.red, color.green)
 }
 
-spec fn land_shown(planet: Planet) -> Int {
+pub spec fn land_shown(planet: Planet) -> Int {
   planet.grid.area_where(cell => shows_land(planet, cell))
 }
 
-proof fn map_shows_the_planets_land(planet: Planet) {
+pub proof fn map_shows_the_planets_land(planet: Planet) {
   claim land_shown(planet) == planet.land_area()
 
   same_area_as_land(planet, cell => shows_land(planet, cell))

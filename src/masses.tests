@@ -1,5 +1,4 @@
 import ./grid { Cell, Grid }
-import ./planet { Planet }
 import ./sketch { Sketch, SketchSize, Tenths }
 
 fn Masses.cells_of(self, mass: Mass, sketch: Sketch) -> List<Cell> {

@@ -4,7 +4,7 @@ import vectors { Vec2, vec3 }
 import extra/space
 import ./grid { Cell, Grid }
 import ./sphere { Point }
-import ./strips { Strip }
+import ./strips { Strip, cover }
 
 // Distances that differ by no more than this, in planet radii, are a tie.
 const tolerance = 1e-6
@@ -44,6 +44,7 @@ fn Centres.average(self, strips: [Strip]) -> Point {
 // Returns the strips' first cell that's nearest to their average, or that ties with the nearest.
 pub fn Centres.middle_of(self, strips: [Strip]) -> Cell {
   require not strips.is_empty()
+  claim cover(strips, result)
 
   average = @average(strips)
   var least = F64.infinity()

@@ -3,7 +3,7 @@ part proofs/regions
 
 import graph { UnionFind }
 import ./grid { Cell, Grid }
-import ./strips { Strip, Strips }
+import ./strips { Strip, Strips, are_in_order, cover }
 import ./walks { can_walk, is_step }
 
 // A region's label is the index of its first strip, so labels go by reading order.
@@ -130,5 +130,17 @@ pub proof fn regions_are_what_walking_reaches(regions: Regions, from: Cell, to: 
 
 // Returns each region's strips, in reading order.
 pub fn Regions.strips_by_label(self) -> Map<Label, List<Strip>> {
+  claim every cell: Cell {
+    if @label_at(cell) is some(label) { result.has(label) }
+  }
+
+  claim every _, group in result {
+    group.size > 0 and are_in_order(group) and every strip in group { strip.fits(@strips.grid) }
+  }
+
+  claim every label, group in result {
+    every cell: Cell { cover(group, cell) == (@label_at(cell) == label) }
+  }
+
   @strips.all.group_by(strip => @label_at(strip.first_cell()) else panic("a strip is land"))
 }

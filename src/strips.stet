@@ -1,7 +1,9 @@
 // The map's land, as unbroken strips along its rows. A large map has far fewer strips than cells,
 // so all of them fit in memory.
+part proofs/strips
+
 import parallel
-import ./grid { Cell, Grid }
+import ./grid { Cell, Grid, area_of_a_span, areas_add_up, no_cells_no_area }
 import ./planet { Planet }
 
 // The cells of a row from column `start`, up to but not including column `end`.
@@ -11,7 +13,22 @@ pub fn Strip.first_cell(self) -> Cell { Cell { column: @start, row: @row } }
 
 pub fn Strip.has(self, cell: Cell) -> Bool { cell.row == @row and @start <= cell.column < @end }
 
-pub fn Strip.area(self, grid: Grid) -> Int { grid.cell_area(@row) * (@end - @start) }
+// Returns the area that the strips cover.
+pub fn area_of(strips: [Strip], grid: Grid) -> Int {
+  proved require every strip in strips { strip.fits(grid) }
+  proved require are_in_order(strips)
+  claim result == grid.area_where(cell => cover(strips, cell))
+
+  var area = 0
+  for at, strip in strips {
+    invariant area == strips[..at].sum(done => exact_area(done, grid))
+
+    area += grid.cell_area(strip.row) * (strip.end - strip.start)
+  }
+
+  proof area_of_strips(grid, strips)
+  area
+}
 
 // Whether the whole strip comes before the cell in reading order.
 fn Strip.is_before(self, cell: Cell) -> Bool {

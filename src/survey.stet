@@ -167,5 +167,7 @@ pub fn Survey.share_above(self, level: Size) -> Share {
 
 // Returns an area's share of the whole surface, to the nearest millionth.
 pub fn share_of(area: Int, surface: Int) -> Share {
+  claim if surface > 0 { 2 * (area * whole - surface * result).abs() <= surface }
+
   area.mul_div(whole, surface, :half_up) else panic("a planet has some area")
 }
