@@ -98,6 +98,23 @@ fn run(options: Options) {
     last Planet.new returned made and identical(made, described)
   }
 
+  // The masses that are drawn, listed and faced are that planet's.
+  claim before Strips.of(searched) { last Planet.new returned made and identical(made, searched) }
+  claim before Masses.of(joined) { last Strips.of returned made and identical(made, joined) }
+  claim before Masses.draw_row(drawn, _, _) {
+    last Masses.of returned made and identical(made, drawn)
+  }
+
+  claim before legend.write_masses(listed, _) {
+    last Masses.of returned made and identical(made, listed)
+  }
+
+  claim before View.new(faced, _) {
+    if options.face is some(number) {
+      last Masses.of returned made and made.all.get(number.value - 1)?.position == faced
+    }
+  }
+
   // A folder that can't be made is reported before the long work. But --face may yet turn out to be
   // a wrong option, which mustn't leave a folder behind.
   folder = options.folder.path()
