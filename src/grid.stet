@@ -86,8 +86,6 @@ pub fn Grid.surface_area(self) -> Int {
 
   var area = 0
   for row in 0..@rows {
-    invariant area == @area_in_rows(row, _ => true) and area >= row
-
     proof area_of_a_span(self, row, 2 * @rows, 0, 2 * @rows, _ => true)
     area += @cell_area(row) * @columns()
   }

@@ -143,12 +143,6 @@ pub proof fn a_mass_is_what_walking_reaches(found: Masses, mass: Mass, from: Cel
 
   if found.regions.strips.has(to) {
     regions.regions_are_what_walking_reaches(found.regions, from, to)
-  } else {
-    walks.walk_keeps(found.regions.strips, from, to, cell => if found.regions.strips.has(cell) {
-      1
-    } else {
-      0
-    })
   }
 }
 

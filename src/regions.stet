@@ -49,7 +49,10 @@ pub fn Regions.of(take strips: Strips) -> Regions {
   }
 
   for index, strip in strips.all {
+    // No set has strips that can't reach each other.
     invariant joins_only_linked(strips, sets)
+
+    // Each strip that's done is in one set with those that it touches.
     invariant every a in 0..index {
       every b in 0..strips.all.size {
         if touches(strips, a, b) { sets.smallest_in_set(a) == sets.smallest_in_set(b) }
@@ -72,7 +75,6 @@ pub fn Regions.of(take strips: Strips) -> Regions {
       }
 
       other = strips.index_at(neighbor) else continue
-      prove touches(strips, index, other)
       proof touching_links_all(strips, index, other)
       _ = sets.union(index, other)
     }
@@ -109,6 +111,8 @@ pub proof fn regions_are_what_walking_reaches(regions: Regions, from: Cell, to: 
   claim (regions.label_at(from) == regions.label_at(to)) == can_walk(regions.strips, from, to)
 
   spec land = regions.strips
+
+  // No step changes the label, so no walk does.
   prove every a: Cell {
     every b: Cell {
       if is_step(land, a, b) { regions.label_at(a) == regions.label_at(b) }
@@ -119,6 +123,7 @@ pub proof fn regions_are_what_walking_reaches(regions: Regions, from: Cell, to: 
 
   walks.walk_keeps(land, from, to, cell => regions.label_at(cell) else 0)
 
+  // With one label, there's a walk by way of the first cells of the two strips.
   if land.index_at(from) is some(a) and land.index_at(to) is some(b) {
     walks.can_walk_along_a_strip(land, a, from)
     walks.can_walk_along_a_strip(land, b, to)

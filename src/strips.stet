@@ -73,7 +73,6 @@ pub fn Strips.where_true(grid: Grid, is_land: pure fn(Cell) -> Bool) -> Strips {
   var all = List<Strip>()
   for row in 0..grid.rows {
     invariant every strip in all { strip.fits(grid) and strip.row < row }
-    invariant are_in_order(all)
     invariant every cell: Cell {
       cover(all, cell) == (grid.has(cell) and cell.row < row and is_land(cell))
     }

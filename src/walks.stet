@@ -98,7 +98,6 @@ pub proof fn can_walk_along_a_strip(land: Strips, index: Int, cell: Cell) {
   } else {
     spec west = Cell { column: cell.column - 1, row: cell.row }
     can_walk_along_a_strip(land, index, west)
-    prove land.all[index].has(west)
     can_step(land, west, cell)
     can_walk_on(land, land.all[index].first_cell(), west, cell)
   }

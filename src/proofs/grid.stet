@@ -60,8 +60,5 @@ pub proof fn no_cells_no_area(grid: Grid, rows: Int, counts: fn(Cell) -> Bool) {
   require every cell: Cell { not counts(cell) }
   claim grid.area_in_rows(rows, counts) == 0
 
-  if rows > 0 {
-    no_cells_no_area(grid, rows - 1, counts)
-    if rows <= grid.rows { area_of_a_span(grid, rows - 1, 2 * grid.rows, 0, 0, counts) }
-  }
+  if rows > 0 { no_cells_no_area(grid, rows - 1, counts) }
 }

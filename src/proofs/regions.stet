@@ -14,7 +14,6 @@ proof fn touching_links(land: Strips, a: Int, b: Int) {
   claim are_linked(land, a, b)
 
   spec first = land.all[a].first_cell()
-  prove land.all[a].has(first)
   prove every side in 0..3 {
     if land.all[b].has(west_north_and_south(land.grid, first)[side]) { are_linked(land, a, b) }
   } by {
@@ -37,6 +36,8 @@ proof fn touching_links_all(land: Strips, a: Int, b: Int) {
   } by {
     touching_links(land, a, b)
     spec start = land.all[from].first_cell()
+
+    // The walk goes to a, across to b, and on to its end.
     walks.can_walk_on(land, start, land.all[a].first_cell(), land.all[b].first_cell())
     walks.can_walk_on(land, start, land.all[b].first_cell(), land.all[to].first_cell())
     walks.can_walk_back(land, start, land.all[to].first_cell())
@@ -49,6 +50,7 @@ proof fn step_keeps_label(regions: Regions, from: Cell, to: Cell) {
 
   spec land = regions.strips
   if land.index_at(from) is some(a) and land.index_at(to) is some(b) {
+    // This is why it's enough to look around the first cells.
     prove a == b or touches(land, a, b) or touches(land, b, a)
   }
 }

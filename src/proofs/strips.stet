@@ -42,8 +42,6 @@ proof fn area_of_a_strip(grid: Grid, rows: Int, strip: Strip) {
     area_of_a_strip(grid, rows - 1, strip)
     if strip.row == rows - 1 {
       area_of_a_span(grid, rows - 1, 2 * grid.rows, strip.start, strip.end, cell => strip.has(cell))
-    } else {
-      area_of_a_span(grid, rows - 1, 2 * grid.rows, 0, 0, cell => strip.has(cell))
     }
   }
 }
