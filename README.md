@@ -20,9 +20,35 @@ That saves three files in the folder `world`, and prints the legend:
 | `--size` | the height of both images in pixels. The map is twice as wide, and the globe is square | 512 |
 | `--lat` | the latitude that the globe faces, from -90 (south) to 90 | 0 |
 | `--lon` | the longitude that the globe faces, from -180 (west) to 180 | 0 |
+| `--masses` | how many land masses to list, from 1 up. It also saves `masses.ppm` | none |
+| `--face` | the number of a land mass for the globe to face, in place of `--lat` and `--lon` | none |
 
-On four cores, size 512 takes under a second, and size 7000 takes a minute and 14 MB of memory. The
-exit code is 2 for a wrong option, and 1 if something couldn't be written.
+On four cores, size 512 takes under a second, and size 7000 takes a minute and 14 MB of memory.
+Finding the land masses takes about 40% longer. The exit code is 2 for a wrong option, and 1 if
+something couldn't be written.
+
+## Land masses
+A land mass is a whole group of the map's land pixels that are joined side to side, also across the
+date line. Meeting only at a corner, or only at a pole, doesn't join them.
+
+    tmp/main world --seed 6 --size 64 --masses 2 --face 3
+
+That turns the globe to the third largest mass, and ends the legend with the largest two:
+
+    Land masses     32
+      1  #e6194b  0.127974  9.84375 N, 43.59375 E
+      2  #3cb44b  0.073604  18.28125 N, 91.40625 W
+    Other land      0.098483
+
+Each has its number, its color, its share of the planet's surface, and a position on the mass, as
+near to its middle as its pixels allow. "Other land" is all the masses that aren't listed. Each share
+is rounded by itself, so their sum may miss "Land reached" slightly.
+
+`masses.ppm` is laid out like the map. The first eight listed masses have colors of their own, and
+all other land is gray. A run without `--masses` removes an earlier `masses.ppm`.
+
+**The numbers belong to one seed, land and size.** A strait can open or close at another size, so
+list the masses at the size that you'll use `--face` with.
 
 ## What's proved
 These hold for every seed, size and request, in a run that doesn't panic.
@@ -35,8 +61,8 @@ levels, are in 65,536 steps. That the steps are fine enough to come near the req
   the one with less land is used. Rounding `--land` to a millionth, before that, is only tested.
 - With the same seed and size, a larger request never turns a land pixel into sea.
 - Every sea color has more blue than red or green, and no land color does.
-- A run makes one planet, from the seed, land and size that were given, and both pictures and the
-  legend are of that planet.
+- A run makes one planet, from the seed, land and size that were given, and the pictures, the
+  legend and the masses are of that planet.
 
 **The projections.**
 - Every map column comes back from its longitude in microdegrees, at every size.
@@ -46,8 +72,19 @@ levels, are in 65,536 steps. That the steps are fine enough to come near the req
   and a position on an edge belongs to the pixel to its south and east. Working out that position is
   only tested, against the textbook formulas, to a trillionth of a degree.
 
-The proofs stop at each row's bytes and the legend's text. Putting those into the files, in order
-and under the right header, is only tested.
+**The land masses.** Land and area mean the same here as above.
+- Every land pixel of the map is in exactly one mass, and no sea pixel is in any.
+- Two land pixels are in the same mass exactly when there's a walk from one to the other over land.
+- A mass's area is that of its pixels, and the masses' areas add up exactly to the map's land.
+- Each mass's share, and that of the other land, is right to the nearest millionth. No mass comes
+  before one with a larger share. The order of equal shares is only tested.
+- A mass's position is on that mass. That it's the pixel nearest to the average is only tested.
+- `masses.ppm` has its sea color exactly where the map has sea. Which color each mass has is only
+  tested.
+- With `--face`, the view is made from the position of the mass that has that number.
+
+The proofs stop at each row's bytes, the legend's "Land reached", and the numbers for the list of
+masses. Putting those into the files, in order and under the right header, is only tested.
 
 ## What's only tested
 - The ground is continuous across the date line and the poles, and is as rough there as elsewhere.
@@ -59,6 +96,11 @@ and under the right header, is only tested.
 - A seed has the same ground at every size, and the view doesn't change the map.
 - The same options give the same files, on one core or on several.
 - The options' defaults, limits and rounding, and the rest of the legend's text.
+- The list and `masses.ppm` agree with a slow model that walks over the saved map.
+- `--face` gives the same files as the mass's position does, and a wrong `--face` or `--masses` makes
+  and changes nothing.
+- With both, size 4096 takes at most twice as long as without. `slow/masses.sh` checks that, and has
+  to be run by hand. Its memory, 13 MB, was measured by hand.
 - A run that fails, or two runs at once, never leave files of different planets in one folder.
 
 That the noise and the angles stay within their ranges, and that the sums of areas don't overflow,
