@@ -1,7 +1,11 @@
 # Notes
 
 ## Open questions
-None.
+- Is it all right that `--centre` goes to the nearest edge between two columns? At size 512,
+  `--centre 60` gives a map whose middle is 60.117188 E, and the legend says so. To put exactly 60 E
+  there, the pixels would have to cover other ground than the globe's and the masses' do, which would
+  break rules 1, 3 and 9, or else rule 11. At a size that's a multiple of 180, every whole degree is
+  exact.
 
 ## Rules that must always hold
 1. The globe and the map have the same coastlines: a globe pixel has the color of the map pixel
@@ -19,6 +23,9 @@ None.
 9. Before rounding, the masses' areas add up exactly to the map's land, and `masses.ppm` has the
    map's coastlines, pixel for pixel.
 10. A mass's position is always on that mass, never in the sea or on another.
+11. It's the same planet wherever I centre the map: `globe.ppm` and the rest of the legend are
+    exactly as without `--centre`.
+12. Without `--centre`, every file is exactly as it was before that option came.
 
 ## Other rules
 - One size N gives a map of 2N by N pixels, and a globe of N by N whose disk has a radius of N
@@ -37,15 +44,21 @@ None.
   globe pixel is rounded to a trillionth of a degree first.
 - With `--lat 90` or `--lat -90` and an odd size N, the globe's middle pixel is the pole itself.
   Whatever `--lon` is, it shows the pixel of the map's outermost row that's just east of longitude 0.
-  That's column N, counting from 0.
+  Without `--centre`, that's column N, counting from 0.
+- `--centre` moves whole columns from one end of the map, and of `masses.ppm`, to the other. It's
+  rounded to a microdegree, and the middle is then the edge between columns that's nearest to it, at
+  most 90/N degrees away. Of two that are equally near, it's the eastern one.
+- "Map centre" is in the legend only with `--centre`, even if that's 0. It's the middle that the map
+  really has, to the nearest microdegree. As with `--lon`, a half goes away from 0, and 180° is
+  180 W.
 - Colors go by shares of the land and of the sea, and not by fixed heights or by climate. The highest
   2% of the land is snow, even on a planet of small islands, as nearly as the map's pixels allow.
   The shares are of the land and sea that were requested, even if a tiny map misses those.
-- A walk goes from a pixel to one that shares a side with it, also across the date line. It can't
-  go through a corner or a pole.
+- A walk goes from a pixel to one that shares a side with it, also across the date line and the
+  map's sides. It can't go through a corner or a pole.
 - A mass's share is by true area, and is rounded by itself, like "Land reached". So is "Other land".
   Masses are numbered by their rounded shares, and equal ones by their first pixels in reading
-  order: rows from the north, each from 180° W.
+  order: rows from the north, each from 180° W, wherever the map is centred.
 - A mass's position is the centre of one of its pixels, rounded north and west to a microdegree.
   That's the pixel nearest, in a straight line, to the average in space of its pixels' centres,
   weighted by area. Of those within a millionth of a radius of the least distance, it's the first in
@@ -58,6 +71,7 @@ None.
   `--lon`, even if that's 0, and a mass that the planet doesn't have. Then the message says how many
   it has.
 - With `--masses` and `--face`, size 4096 takes at most twice as long as without, and under 100 MB.
+  A run with `--centre` takes about as long as one without.
 - The folder is made if it's missing, and its files are replaced without asking. They needn't keep
   their permissions. The earlier legend, globe and `masses.ppm` are removed before the new map is
   saved, with or without `--masses`. So a run that's cut short may leave only some of the files, but
