@@ -2,26 +2,37 @@
 import ./masses { Masses }
 import ./planet { Planet }
 import ./ppm { Color }
-import ./sphere { Position }
+import ./sphere { Longitude, Position }
 import ./survey { Share }
 import ./terrain { Terrain }
 
 type Millionths = Decimal(6)
 type Degrees = Decimal(12)
 
-pub fn write(seed: u64, requested: Share, planet: Planet, facing: Position) -> Text {
+pub fn write(
+  seed: u64,
+  requested: Share,
+  planet: Planet,
+  facing: Position,
+  centre: Longitude?,
+) -> Text {
   // It reports the land that the planet has, and not what was asked for.
   claim result.contains("\nLand reached    {Millionths.units(planet.land)}\n")
 
   var text = """
     Seed            {seed}
     Globe faces     {coordinates(facing)}
+
+    """
+  if centre is some(longitude) { text.add("Map centre      {degrees(longitude, "E", "W")}\n") }
+
+  text.add("""
     Land requested  {Millionths.units(requested)}
     Land reached    {Millionths.units(planet.land)}
 
     Colors, from highest to lowest:
 
-    """
+    """)
   for terrain in Terrain.all {
     kind = if terrain.is_land { "land" } else { "sea " }
     text.add("  {hex(terrain.color)}  {kind}  {terrain.name}\n")

@@ -2,6 +2,7 @@ import cli
 import file_trees
 import io
 import system
+import ./frame { Frame }
 import ./globe { View }
 import ./grid { Grid, ImageSize }
 import ./legend
@@ -9,7 +10,7 @@ import ./map
 import ./masses { Masses }
 import ./planet { Planet }
 import ./ppm { Color }
-import ./sphere { Position }
+import ./sphere { Longitude, Position }
 import ./strips { Strips }
 import ./survey { Share, whole }
 
@@ -43,6 +44,7 @@ data Options {
   size: ImageSize = 512,  // the images' height in pixels. The map is twice as wide
   lat: DegreesNorth?,     // the latitude that the globe faces. South is negative (0 by default)
   lon: DegreesEast?,      // the longitude that the globe faces. West is negative (0 by default)
+  centre: DegreesEast?,   // the longitude in the map's middle, to the nearest column (0 by default)
   masses: Count?,         // list this many of the largest land masses, and save masses.ppm
   face: Count?,           // turn the globe to this land mass, in place of --lat and --lon
 } where face is none or (lat is none and lon is none), "--face can't be given with --lat or --lon"
@@ -53,6 +55,7 @@ Options is cli.Cli {
   size as "--size PIXELS",
   lat as "--lat DEGREES",
   lon as "--lon DEGREES",
+  centre as "--centre DEGREES",
   masses as "--masses COUNT",
   face as "--face NUMBER"
 }
@@ -69,6 +72,11 @@ fn save_image(path: Path, width: Int, height: Int, draw_row: fn(Int) -> List<Col
     add(ppm.header(width, height))
     for row in 0..height { add(ppm.encode_row(draw_row(row))) }
   })
+}
+
+// Saves a flat picture of the whole planet, from rows that begin at 180° west.
+fn save_map(path: Path, frame: Frame, draw_row: fn(Int) -> List<Color>) {
+  save_image(path, frame.grid.columns(), frame.grid.rows, row => frame.arrange(draw_row(row)))
 }
 
 // A killed run can leave a hidden, half-saved file. The next save of that file would remove it, but
@@ -94,7 +102,7 @@ fn run(options: Options) {
     last Planet.new returned made and identical(made, drawn)
   }
 
-  claim before legend.write(_, _, described, _) {
+  claim before legend.write(_, _, described, _, _) {
     last Planet.new returned made and identical(made, described)
   }
 
@@ -134,23 +142,23 @@ fn run(options: Options) {
     io.make_folders(folder)
   }
 
+  frame = Frame.around(sphere.longitude_from_degrees(options.centre else 0.0), grid)
+
   // No file may ever lie beside the map of another planet. So runs take turns, and an earlier run's
   // other files go before its map is replaced, in case this run is cut short.
   _lock = io.lock("{folder}/")
   io.remove("{folder}/legend.txt")
   io.remove("{folder}/globe.ppm")
   remove_masses_image(folder)
-  save_image("{folder}/map.ppm", grid.columns(), grid.rows, row => map.draw_row(planet, row))
+  save_map("{folder}/map.ppm", frame, row => map.draw_row(planet, row))
 
   view = View.new(facing, options.size)
   save_image("{folder}/globe.ppm", view.size, view.size, y => globe.draw_row(planet, view, y))
 
-  var text = legend.write(options.seed, land, planet, facing)
+  centre: Longitude? = if options.centre is none { none } else { frame.middle() }
+  var text = legend.write(options.seed, land, planet, facing, centre)
   if options.masses is some(count) and found is some(land_masses) {
-    save_image("{folder}/masses.ppm", grid.columns(), grid.rows, row => {
-      land_masses.draw_row(count.value, row)
-    })
-
+    save_map("{folder}/masses.ppm", frame, row => land_masses.draw_row(count.value, row))
     text.add(legend.write_masses(land_masses, count.value))
   }
 

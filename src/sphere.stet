@@ -43,8 +43,13 @@ fn angle_of(vector: Vec2<F64>) -> Int { round_angle(space.angle_of(vector).to_de
 pub fn Position.from_degrees(latitude: F64, longitude: F64) -> Position {
   Position {
     latitude: round_angle(latitude, microdegree),
-    longitude: to_longitude(round_angle(longitude, microdegree)),
+    longitude: longitude_from_degrees(longitude),
   }
+}
+
+// Returns the nearest longitude in whole microdegrees.
+pub fn longitude_from_degrees(degrees: F64) -> Longitude {
+  to_longitude(round_angle(degrees, microdegree))
 }
 
 // Returns the nearest angle that's a multiple of the step.
