@@ -910,3 +910,55 @@ test "a centre inside a column goes to its nearer edge, and the legend gives tha
     _ = expect_centred("--land 0.5 --masses 9", size, centre, middle, moved)
   })
 }
+
+// Reads a latitude or a longitude from the legend, such as "135 W".
+fn to_degrees(angle: Str) -> F64 {
+  [amount, side] = angle.words().list() else panic("an angle has two words")
+  (amount.to_float() else panic("a number")) * if side == "N" or side == "E" { 1.0 } else { -1.0 }
+}
+
+// Goes by the legend's "Map centre" alone, as someone with a printed map would.
+fn expect_legend_places_the_map(seed: u64, size: Int, centre: DegreesEast) {
+  make("out --seed {seed} --size {size} --lat 12 --lon -179 --masses 8 --centre {centre}")
+  lines = read_legend("out").lines().map(line => Text(line))
+  middle = to_degrees(lines[2].strip_prefix("Map centre      ") else panic("it's the third line"))
+  off = (middle - centre).abs()
+  expect min(off, 360.0 - off) <= 90.0 / F64(size) + 1e-6
+
+  flat = read_image("out/map.ppm", 2 * size, size)
+  round = read_image("out/globe.ppm", size, size)
+  for y in 0..size {
+    for x in 0..size {
+      (column, row) = map_pixel_under(x, y, size, 12.0, -179.0 - middle) else continue
+      expect round.at(x, y) == flat.at(column, row)
+    }
+  }
+
+  marked = read_image("out/masses.ppm", 2 * size, size)
+  for cell in flat.sketch().cells() {
+    is_sea = marked.at(cell.column, cell.row) == ppm.rgb(17, 54, 108)
+    expect is_sea != flat.is_land(cell.column, cell.row)
+  }
+
+  for line in lines {
+    [_, color, _, lat, north, lon, east] = line.words().list() else continue
+    from_middle = to_degrees("{lon} {east}") - middle
+    cell = marked.cell_at("{lat} {north} {from_middle} E")
+    shown = marked.at(cell.column.floor_mod(2 * size), cell.row)
+    expect "#{codec.hex([shown.red, shown.green, shown.blue])}" == color
+  }
+}
+
+test "at any centre, the globe and the masses are where the legend puts them on the map" (
+  seed: u64,
+  size: SmallSize,
+  centre: DegreesEast,
+) with scenarios {
+  with_tool(() => expect_legend_places_the_map(seed, size, centre))
+}
+
+// The last is the position of mass 3, which like every position is halfway between two edges.
+test "a centre between edges leaves the globe's coast on the map's" with scenarios {
+  centre = each(60.0, -1.0, 179.0, -43.59375)
+  with_tool(() => expect_legend_places_the_map(6, 64, centre))
+}

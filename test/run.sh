@@ -29,6 +29,15 @@ test "$(tail -n 5 printed)" = "Land masses     556
 Other land      0.072378"
 test "$(cksum < ../masses/masses.ppm)" = "4023743864 24000017"
 
+# 100° is 1111.1 of these columns, so the first 1111 move to the right-hand end. The sums are of the
+# two pictures above, cut and rejoined there by a separate script.
+"$PROGRAM" ../centred --seed 42 --land 0.35 --size 2000 --masses 3 --face 2 --centre 100 > /dev/null
+sed '2a\
+Map centre      99.99 E' printed | cmp - ../centred/legend.txt
+cmp ../masses/globe.ppm ../centred/globe.ppm
+test "$(cksum < ../centred/map.ppm)" = "1782121029 24000017"
+test "$(cksum < ../centred/masses.ppm)" = "2044564932 24000017"
+
 # A speck of land still has its snow, and a speck of sea its shallows. Here each has a share of just
 # over a pixel. They're the only colors with a byte of 250 and of 200.
 "$PROGRAM" speck --land 0.00004 --size 1000 > /dev/null
