@@ -81,5 +81,5 @@ pub proof fn each_column_has_one_place(frame: Frame, column: Int, x: Int) {
 
 pub proof fn centre_zero_moves_nothing(grid: Grid, row: List<Color>) {
   require row.size == grid.columns()
-  claim Frame.around(0, grid).arrange(row) == row
+  claim Frame.around(sphere.longitude_from_degrees(0.0), grid).arrange(row) == row
 }

@@ -123,6 +123,28 @@ fn run(options: Options) {
     }
   }
 
+  // The centre doesn't turn the globe.
+  claim before View.new(faced, size) {
+    size == options.size
+      and (options.face is not none
+        or faced == Position.from_degrees(options.lat else 0.0, options.lon else 0.0))
+  }
+
+  // One frame is made, as the options ask. It arranges the rows, and the legend gives its middle.
+  claim Frame.around.calls.size <= 1
+  claim before Frame.around(asked, cells) {
+    cells.rows == options.size and asked == sphere.longitude_from_degrees(options.centre else 0.0)
+  }
+
+  claim before Frame.arrange(used, _) { last Frame.around returned made and made == used }
+  claim before legend.write(_, _, _, _, middle) {
+    if options.centre is none {
+      middle is none
+    } else {
+      last Frame.around returned made and middle == made.middle()
+    }
+  }
+
   // A folder that can't be made is reported before the long work. But --face may yet turn out to be
   // a wrong option, which mustn't leave a folder behind.
   folder = options.folder.path()
