@@ -9,7 +9,7 @@ the date line and no pinching at the poles.
 
 That saves three files in the folder `world`, and prints the legend:
 
-- `map.ppm`, the equirectangular map, from 180° W on the left to 180° E on the right
+- `map.ppm`, the equirectangular map, from 180° W on the left to 180° E on the right by default
 - `globe.ppm`, the orthographic view, on black, with north up
 - `legend.txt`, with the land fraction that was reached and a key to the colors
 
@@ -20,12 +20,27 @@ That saves three files in the folder `world`, and prints the legend:
 | `--size` | the height of both images in pixels. The map is twice as wide, and the globe is square | 512 |
 | `--lat` | the latitude that the globe faces, from -90 (south) to 90 | 0 |
 | `--lon` | the longitude that the globe faces, from -180 (west) to 180 | 0 |
+| `--centre` | the longitude in the middle of the map, from -180 (west) to 180 | 0 |
 | `--masses` | how many land masses to list, from 1 up. It also saves `masses.ppm` | none |
 | `--face` | the number of a land mass for the globe to face, in place of `--lat` and `--lon` | none |
 
 On four cores, size 512 takes under a second, and size 7000 takes a minute and 14 MB of memory.
 Finding the land masses takes about 40% longer. The exit code is 2 for a wrong option, and 1 if
 something couldn't be written.
+
+## Centring the map
+If the map's edge cuts a continent in two, choose another longitude for its middle:
+
+    tmp/main world --seed 42 --land 0.35 --size 90 --centre 60
+
+That map runs from 120° W round to 120° W, and so would `masses.ppm`. It's the same planet, with the
+same globe, masses and longitudes, and it takes no longer to make. The legend has one more line:
+
+    Map centre      60 E
+
+**The map moves by whole columns,** so that its coast stays the globe's. Its middle is the edge
+between columns that's nearest to your longitude, and the legend gives that edge. At size 512,
+`--centre 60` gives 60.117188 E. At a size that's a multiple of 180, every whole degree is exact.
 
 ## Land masses
 A land mass is a whole group of the map's land pixels that are joined side to side, also across the
@@ -72,6 +87,15 @@ levels, are in 65,536 steps. That the steps are fine enough to come near the req
   and a position on an edge belongs to the pixel to its south and east. Working out that position is
   only tested, against the textbook formulas, to a trillionth of a degree.
 
+**The map's centre.** Rounding `--centre` to a microdegree, before all this, is only tested.
+- The middle is the edge between columns that's nearest to `--centre`, or the eastern of two. The
+  number for "Map centre" is that edge, to the nearest microdegree. Which way a half goes is only
+  tested.
+- Wherever a row is centred, the pixel that covers a position has the color that the globe has for
+  that position. No column is lost or shown twice, and each comes back from its longitude.
+- The planet and the globe's view are made from the other options alone.
+- With a centre of 0, which is the default, no column moves.
+
 **The land masses.** Land and area mean the same here as above.
 - Every land pixel of the map is in exactly one mass, and no sea pixel is in any.
 - Two land pixels are in the same mass exactly when there's a walk from one to the other over land.
@@ -83,8 +107,9 @@ levels, are in 65,536 steps. That the steps are fine enough to come near the req
   tested.
 - With `--face`, the view is made from the position of the mass that has that number.
 
-The proofs stop at each row's bytes, the legend's "Land reached", and the numbers for the list of
-masses. Putting those into the files, in order and under the right header, is only tested.
+The proofs stop at each row's bytes, the legend's "Land reached", and the numbers for "Map centre"
+and the list of masses. Putting those into the files, in order and under the right header, is only
+tested. So is that both `map.ppm` and `masses.ppm` get the centred rows.
 
 ## What's only tested
 - The ground is continuous across the date line and the poles, and is as rough there as elsewhere.
@@ -97,8 +122,11 @@ masses. Putting those into the files, in order and under the right header, is on
 - The same options give the same files, on one core or on several.
 - The options' defaults, limits and rounding, and the rest of the legend's text.
 - The list and `masses.ppm` agree with a slow model that walks over the saved map.
-- `--face` gives the same files as the mass's position does, and a wrong `--face` or `--masses` makes
-  and changes nothing.
+- `--face` gives the same files as the mass's position does, and a wrong `--face`, `--masses` or
+  `--centre` makes and changes nothing.
+- With `--centre`, `globe.ppm` and the rest of the legend are byte for byte as without it. Going by
+  "Map centre", the globe's pixels and the masses' positions are in their places on the saved maps.
+  That it takes no longer was measured by hand.
 - With both, size 4096 takes at most twice as long as without. `slow/masses.sh` checks that, and has
   to be run by hand. Its memory, 13 MB, was measured by hand.
 - A run that fails, or two runs at once, never leave files of different planets in one folder.
