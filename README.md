@@ -66,50 +66,53 @@ all other land is gray. A run without `--masses` removes an earlier `masses.ppm`
 list the masses at the size that you'll use `--face` with.
 
 ## What's proved
-These hold for every seed, size and request, in a run that doesn't panic.
+These hold for every seed, size and request, in a run that finishes.
 
-**The land.** Here a pixel is land if its color isn't blue, and it weighs the area that's worked out
-for its row. That those weights are the true areas on the sphere is only tested. Heights, and so sea
-levels, are in 65,536 steps. That the steps are fine enough to come near the request is only tested.
-- The legend's "Land reached" is the share of the map's pixels that's land, to the nearest millionth.
-- No other sea level would bring that share nearer to the request. Of two that come equally near,
-  the one with less land is used. Rounding `--land` to a millionth, before that, is only tested.
+The proofs cover the colors in each row of a picture, and the numbers that are named below. **The
+steps before and after are only tested:** reading and rounding the options, writing the legend's
+text (apart from "Land reached"), and saving the right rows in each file, in order.
+
+**The land.** Here a pixel is land if its color isn't blue. Its area is the one that the program
+works out for its row. That this matches the true area on the sphere is only tested.
+- The legend's "Land reached" is the share of the map's area that's land, to the nearest millionth.
+- Of the possible sea levels, which are in 65,536 steps, none would bring that share nearer to the
+  request. Of two that come equally near, the one with less land is used. That the steps are fine
+  enough to come near the request is only tested.
 - With the same seed and size, a larger request never turns a land pixel into sea.
 - Every sea color has more blue than red or green, and no land color does.
-- A run makes one planet, from the seed, land and size that were given, and the pictures, the
-  legend and the masses are of that planet.
+- A run makes one planet, from the seed, land and size that were given. The pictures, "Land reached"
+  and the masses are all of that planet.
 
 **The projections.**
-- Every map column comes back from its longitude in microdegrees, at every size.
-- A globe pixel has a color of the planet exactly when the squared distance of its centre, in
-  half-pixels, is within the squared disk radius. Every other pixel is the background.
-- Each pixel of the disk has the color of the map pixel that covers the position worked out for it,
-  and a position on an edge belongs to the pixel to its south and east. Working out that position is
-  only tested, against the textbook formulas, to a trillionth of a degree.
+- Turning a map column into a longitude in microdegrees, and back, gives the same column.
+- A globe pixel shows the planet exactly when the squared distance of its centre, in half-pixels, is
+  within the squared disk radius. Every other pixel is the background.
+- Each pixel of the planet on the globe has the color of the map pixel at its latitude and longitude.
+  A point on an edge belongs to the map pixel to its south and east. Working out that latitude and
+  longitude is only tested, against the textbook formulas. So it isn't proved that the globe faces
+  the place that you chose, whether by `--lat` and `--lon` or by `--face`.
 
-**The map's centre.** Rounding `--centre` to a microdegree, before all this, is only tested.
-- The middle is the edge between columns that's nearest to `--centre`, or the eastern of two. The
-  number for "Map centre" is that edge, to the nearest microdegree. Which way a half goes is only
-  tested.
-- Wherever a row is centred, the pixel that covers a position has the color that the globe has for
-  that position. No column is lost or shown twice, and each comes back from its longitude.
-- The planet and the globe's view are made from the other options alone.
+**The map's centre.** These are proved of the step that centres a row. That `map.ppm` and
+`masses.ppm` both go through that step is only tested.
+- The middle is the edge between columns that's nearest to `--centre`, or the eastern of two that
+  are equally near. The number for "Map centre" is that edge, to the nearest microdegree.
+- Every place keeps the color that it has on the globe, and no column is lost or shown twice.
 - With a centre of 0, which is the default, no column moves.
+
+It's also proved that `--centre` has no part in making the planet, or in choosing the place for the
+globe to face.
 
 **The land masses.** Land and area mean the same here as above.
 - Every land pixel of the map is in exactly one mass, and no sea pixel is in any.
 - Two land pixels are in the same mass exactly when there's a walk from one to the other over land.
 - A mass's area is that of its pixels, and the masses' areas add up exactly to the map's land.
-- Each mass's share, and that of the other land, is right to the nearest millionth. No mass comes
-  before one with a larger share. The order of equal shares is only tested.
-- A mass's position is on that mass. That it's the pixel nearest to the average is only tested.
+- Each mass's share, and that of the other land, is right to the nearest millionth.
+- The masses are numbered from the largest share down. The order of equal shares is only tested, and
+  so is that the legend lists the first ones, as many as you asked for.
+- A mass's position is on that mass. That it's near the mass's middle is only tested.
 - `masses.ppm` has its sea color exactly where the map has sea. Which color each mass has is only
   tested.
-- With `--face`, the view is made from the position of the mass that has that number.
-
-The proofs stop at each row's bytes, the legend's "Land reached", and the numbers for "Map centre"
-and the list of masses. Putting those into the files, in order and under the right header, is only
-tested. So is that both `map.ppm` and `masses.ppm` get the centred rows.
+- `--face` picks the position of the mass that has that number.
 
 ## What's only tested
 - The ground is continuous across the date line and the poles, and is as rough there as elsewhere.
@@ -127,8 +130,8 @@ tested. So is that both `map.ppm` and `masses.ppm` get the centred rows.
 - With `--centre`, `globe.ppm` and the rest of the legend are byte for byte as without it. Going by
   "Map centre", the globe's pixels and the masses' positions are in their places on the saved maps.
   That it takes no longer was measured by hand.
-- With both, size 4096 takes at most twice as long as without. `slow/masses.sh` checks that, and has
-  to be run by hand. Its memory, 13 MB, was measured by hand.
+- With `--masses` and `--face`, size 4096 takes at most twice as long as without. `slow/masses.sh`
+  checks that, and has to be run by hand. Its memory, 13 MB, was measured by hand.
 - A run that fails, or two runs at once, never leave files of different planets in one folder.
 
 That the noise and the angles stay within their ranges, and that the sums of areas don't overflow,
