@@ -1,7 +1,10 @@
 // These tests run the real main on a simulated machine, and look only at what a user would see.
 import codec
 import math { pi }
-import server/scenarios { CommandResult, check_concurrent, read_file, read_file_bytes, run_command }
+import sim
+import server/scenarios {
+  CommandResult, check_concurrent, main_host, read_file, read_file_bytes, run_command,
+}
 import ./grid { Cell }
 import ./relief { Relief }
 import ./sketch { Sketch }
@@ -551,6 +554,32 @@ test "a run that's cut short never leaves files of two planets side by side" wit
     is_new = left.all(name => read_file_bytes("out/{name}") == read_file_bytes("new/{name}"))
     expect is_old or is_new
     if outcome.exit_code == 0 { expect is_new and left == names }
+  })
+}
+
+fn move(from: Str, to: Str) {
+  main_host().run_function(() => io.rename("./{from}", "./{to}"))
+}
+
+test "a run whose folder is moved aside finishes there, and leaves the next run's planet alone"
+    with scenarios {
+  with_tool(() => {
+    make("first --seed 1 --size 3")
+    make("second --seed 2 --size 4")
+
+    // By then, it has begun to save the map.
+    (outcome, _) = sim.pause_at_file_operation(
+      30,
+      1m,
+      () => run_command("w --size 3"),
+      _ => {
+        move("w", "old")
+        make("w --seed 2 --size 4")
+      },
+    )
+
+    expect files_in("w") == files_in("second")
+    expect outcome.exit_code == 0 and files_in("old") == files_in("first")
   })
 }
 
