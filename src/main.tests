@@ -534,6 +534,34 @@ test "a folder that can't be made is reported" with scenarios {
   })
 }
 
+test "a folder's name can end in /., whether or not the folder exists yet" with scenarios {
+  (given, folder) = each(
+    ("world/.", "world"),
+    ("world/./.", "world"),
+    ("new/world/.", "new/world"),
+    ("/here/world/.", "world"),
+    ("./.", "/here"),
+  )
+  (options, reached) = each(
+    ("--seed 3 --size 64", "0.299905"),
+    ("--seed 6 --size 64 --masses 2 --face 2", "0.300061"),
+    ("--size 8", "0.299093"),
+  )
+  exists = each(false, true)
+  with_tool(() => {
+    if exists {
+      scenarios.write_file("{folder}/legend.txt", "Seed            77\n")
+      scenarios.write_file("{folder}/notes.txt", "mine\n")
+    }
+
+    outcome = run_command("{given} {options}")
+    expect outcome == run_command("plain {options}")
+    expect outcome.stdout.lines()[3] == "Land reached    {reached}"
+    expect files_in(folder) == files_in("plain")
+    if exists { expect read_file("{folder}/notes.txt") == "mine\n" }
+  })
+}
+
 test "two runs into one folder act as if one ran after the other" with scenarios {
   (first, second) = (each("", " --masses 2"), each("", " --masses 3"))
   with_tool(() => check_concurrent("out --seed 1 --size 3{first}", "out --seed 2 --size 3{second}"))
