@@ -90,7 +90,13 @@ fn remove_masses_image(folder: Path) {
   }
 }
 
+// Files are changed only through an open folder, and never by a name that another folder could take.
+claim never uses files except [files.read, io.make_folders, io.sync_parent, io.Folder.open_to_edit, io.Folder.lock, io.Folder.remove, io.Folder.save_with]
+
 fn run(options: Options) {
+  // Once a folder is open, the run opens no other.
+  claim before io.Folder.open_to_edit(_) { io.Folder.open_to_edit never returned _ }
+
   // One planet is made, as the options ask, and it's the one in both pictures and in the legend.
   claim Planet.new.calls.size <= 1
   claim before Planet.new(seed, share, cells) {

@@ -1,5 +1,6 @@
 // These tests run the real main on a simulated machine, and look only at what a user would see.
 import codec
+import file_details
 import math { pi }
 import sim
 import server/scenarios {
@@ -585,9 +586,7 @@ test "a run that's cut short never leaves files of two planets side by side" wit
   })
 }
 
-fn move(from: Str, to: Str) {
-  main_host().run_function(() => io.rename("./{from}", "./{to}"))
-}
+fn move(from: Path, to: Path) { main_host().run_function(() => io.rename(from, to)) }
 
 test "a run whose folder is moved aside finishes there, and leaves the next run's planet alone"
     with scenarios {
@@ -608,6 +607,120 @@ test "a run whose folder is moved aside finishes there, and leaves the next run'
 
     expect files_in("w") == files_in("second")
     expect outcome.exit_code == 0 and files_in("old") == files_in("first")
+  })
+}
+
+fn point_link(at: Path, to: Path) {
+  main_host().run_function(() => {
+    io.remove(at)
+    file_details.make_symlink(to, at)
+  })
+}
+
+// The ways for the folder b/w to take the name that a run was given for a/w, and where each is
+// then.
+table Takeover   | given: Str | own: Str | other: Str {
+  folder_moved   | "a/w"      | "old"    | "a/w"
+  parent_moved   | "a/w"      | "old/w"  | "a/w"
+  folder_removed | "a/w"      | "old"    | "a/w"
+  link_repointed | "link"     | "a/w"    | "b/w"
+}
+
+fn Takeover.happen(self) {
+  match self {
+    :folder_moved => move("a/w", "old")
+    :parent_moved => move("a", "old")
+    :folder_removed => main_host().run_function(() => io.remove_tree("a/w"))
+    :link_repointed => return point_link("link", "b/w")
+  }
+
+  if self is :parent_moved { move("b", "a") } else { move("b/w", "a/w") }
+}
+
+// Fills the folder with files that stand for a finished planet.
+fn write_planet(folder: Str, text: Str) {
+  for name in file_names { scenarios.write_file("{folder}/{name}", text) }
+}
+
+// A run's first few file operations make its folder and open it. They're the moment that it starts.
+const operations_to_open = 5
+
+// Calls `attempt` with the number of each file operation of a run after the first few, until it
+// returns false for one that the run doesn't reach. The folders a, b and old go between calls.
+fn at_each_operation(skipped: Int, attempt: fn(Int) -> Bool) {
+  var operation = skipped + 1
+  while attempt(operation) {
+    operation += 1
+    main_host().run_function(() => for name in ["a", "b", "old"] { io.remove_tree("./{name}") })
+  }
+
+  expect operation > 30  // So the run did get as far as saving.
+}
+
+test "a run keeps to its folder, whenever and however another takes the name" with scenarios {
+  takeover = each(Takeover.all)
+  (options, is_new) = each(("--size 2", true), ("--size 2 --masses 1 --face 1", false))
+  with_tool(() => {
+    make("wanted {options}")
+    at_each_operation(operations_to_open, operation => {
+      main_host().run_function(() => io.make_folders("a"))
+      if not is_new or takeover is :link_repointed { write_planet("a/w", "earlier") }
+      write_planet("b/w", "finished")
+      point_link("link", "a/w")
+      finished = files_in("b/w")
+
+      (outcome, some(_)) = sim.pause_at_file_operation(
+        operation,
+        1m,
+        () => run_command("{takeover.given} {options}"),
+        _ => takeover.happen(),
+      ) else return false
+
+      expect files_in(takeover.other) == finished
+      if takeover is not :folder_removed {
+        expect outcome.exit_code == 0 and files_in(takeover.own) == files_in("wanted")
+      } else if outcome.exit_code != 0 {
+        expect outcome.exit_code == 1 and outcome.stderr.contains("\"a/w")
+      }
+
+      true
+    })
+  })
+}
+
+test "a --face run into a missing folder leaves alone a planet that has come there since"
+    with scenarios {
+  name = each(file_names)
+  with_tool(() => {
+    scenarios.write_file("b/{name}", "finished")
+    finished = files_in("b")
+
+    // Its first operation finds that the folder is missing.
+    (outcome, _) = sim.pause_at_file_operation(
+      2,
+      1m,
+      () => run_command("w --size 2 --face 1"),
+      _ => move("b", "w"),
+    )
+
+    expect outcome == gave_way("w") and files_in("w") == finished
+  })
+}
+
+fn gave_way(folder: Str) -> CommandResult {
+  reason = "another run has saved there since this one began, so nothing was changed"
+  CommandResult { exit_code: 1, stderr: "planet: \"{folder}\": {reason}\n" }
+}
+
+test "a link in a file's place is replaced, so the planet that it leads to stays whole"
+    with scenarios {
+  with_tool(() => {
+    write_planet("w/kept", "finished")
+    finished = files_in("w/kept")
+    for name in file_names { point_link("w/{name}", system.any_path("kept/{name}")) }
+
+    expect run_command("w --size 2 --masses 1") == run_command("plain --size 2 --masses 1")
+    expect files_in("w") == files_in("plain") and files_in("w/kept") == finished
   })
 }
 
@@ -785,10 +898,10 @@ test "the globe can face a mass that isn't listed" with scenarios {
   })
 }
 
+const file_names: List<Text> = ["map.ppm", "globe.ppm", "masses.ppm", "legend.txt"]
+
 fn files_in(folder: Str) -> List<List<u8>?> {
-  ["map.ppm", "globe.ppm", "masses.ppm", "legend.txt"].map(
-    name => read_file_bytes("{folder}/{name}")
-  )
+  file_names.map(name => read_file_bytes("{folder}/{name}"))
 }
 
 fn expect_same_files(a: Str, b: Str) {
