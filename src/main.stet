@@ -1,5 +1,4 @@
 import cli
-import file_trees
 import io
 import system
 import ./frame { Frame }
@@ -8,6 +7,7 @@ import ./grid { Grid, ImageSize }
 import ./legend
 import ./map
 import ./masses { Masses }
+import ./output { Output, SavedByAnother }
 import ./planet { Planet }
 import ./ppm { Color }
 import ./sphere { Longitude, Position }
@@ -67,31 +67,35 @@ fn to_share(fraction: Fraction) -> Share {
 }
 
 // Holds only one row at a time, so a large image needs little memory.
-fn save_image(path: Path, width: Int, height: Int, draw_row: fn(Int) -> List<Color>) {
-  io.save_with(path, add => {
+fn save_image(
+  folder: Output,
+  name: Str,
+  width: Int,
+  height: Int,
+  draw_row: fn(Int) -> List<Color>,
+) {
+  folder.save(name, add => {
     add(ppm.header(width, height))
     for row in 0..height { add(ppm.encode_row(draw_row(row))) }
   })
 }
 
 // Saves a flat picture of the whole planet, from rows that begin at 180° west.
-fn save_map(path: Path, frame: Frame, draw_row: fn(Int) -> List<Color>) {
-  save_image(path, frame.grid.columns(), frame.grid.rows, row => frame.arrange(draw_row(row)))
+fn save_map(folder: Output, name: Str, frame: Frame, draw_row: fn(Int) -> List<Color>) {
+  grid = frame.grid
+  save_image(folder, name, grid.columns(), grid.rows, row => frame.arrange(draw_row(row)))
 }
 
-// A killed run can leave a hidden, half-saved file. The next save of that file would remove it, but
-// masses.ppm may never be saved again.
-fn remove_masses_image(folder: Path) {
-  io.remove("{folder}/masses.ppm")
-  for name in io.list_names(folder) {
-    if name.starts_with(".masses.ppm.") and file_trees.is_unfinished(name) {
-      io.remove("{folder}/{name}")
-    }
-  }
-}
-
-// Files are changed only through an open folder, and never by a name that another folder could take.
-claim never uses files except [files.read, io.make_folders, io.sync_parent, io.Folder.open_to_edit, io.Folder.lock, io.Folder.remove, io.Folder.save_with]
+// Files are changed only through an open folder, since another folder could take its name.
+claim never uses files except [
+  files.read,
+  io.make_folders,
+  io.sync_parent,
+  io.Folder.open_to_edit,
+  io.Folder.lock,
+  io.Folder.remove,
+  io.Folder.save_with,
+]
 
 fn run(options: Options) {
   // Once a folder is open, the run opens no other.
@@ -151,10 +155,10 @@ fn run(options: Options) {
     }
   }
 
-  // A folder that can't be made is reported before the long work. But --face may yet turn out to be
-  // a wrong option, which mustn't leave a folder behind.
-  folder = options.folder.path()
-  if options.face is none { io.make_folders(folder) }
+  // The folder is opened before the long work. But --face may yet turn out to be a wrong option,
+  // which mustn't leave a folder behind.
+  path = options.folder.path()
+  held: Output? = if options.face is none { Output.open(path) } else { Output.open_if_there(path) }
 
   grid = Grid { rows: options.size }
   land = to_share(options.land)
@@ -167,30 +171,26 @@ fn run(options: Options) {
     mass = land_masses.all.get(number.value - 1)
       else fail NoSuchMass { mass_count: land_masses.all.size }
     facing = mass.position
-    io.make_folders(folder)
   }
 
   frame = Frame.around(sphere.longitude_from_degrees(options.centre else 0.0), grid)
 
-  // No file may ever lie beside the map of another planet. So runs take turns, and an earlier run's
-  // other files go before its map is replaced, in case this run is cut short.
-  _lock = io.lock("{folder}/")
-  io.remove("{folder}/legend.txt")
-  io.remove("{folder}/globe.ppm")
-  remove_masses_image(folder)
-  save_map("{folder}/map.ppm", frame, row => map.draw_row(planet, row))
+  folder = held else Output.open_late(path)
+  _lock = folder.lock()
+  folder.clear_for_map()
+  save_map(folder, "map.ppm", frame, row => map.draw_row(planet, row))
 
   view = View.new(facing, options.size)
-  save_image("{folder}/globe.ppm", view.size, view.size, y => globe.draw_row(planet, view, y))
+  save_image(folder, "globe.ppm", view.size, view.size, y => globe.draw_row(planet, view, y))
 
   centre: Longitude? = if options.centre is none { none } else { frame.middle() }
   var text = legend.write(options.seed, land, planet, facing, centre)
   if options.masses is some(count) and found is some(land_masses) {
-    save_map("{folder}/masses.ppm", frame, row => land_masses.draw_row(count.value, row))
+    save_map(folder, "masses.ppm", frame, row => land_masses.draw_row(count.value, row))
     text.add(legend.write_masses(land_masses, count.value))
   }
 
-  io.save("{folder}/legend.txt", text)
+  folder.save("legend.txt", add => add(text))
   io.write_stdout(text)
 }
 
@@ -201,6 +201,10 @@ fn main() -> u8 {
       NoSuchMass(refusal) => {
         has = refusal.mass_count.with_noun("land mass", "land masses")
         cli.report(cli.invalid("planet", "--face: this planet has {system.unquoted_line(has)}"))
+      }
+      SavedByAnother(_) => {
+        reason = "another run has saved there since this one began, so nothing was changed"
+        io.report(1, "planet: {options.folder}: {system.unquoted_line(reason)}")
       }
       io.Error(reason) => io.report(1, "planet: {reason}")
     }

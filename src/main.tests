@@ -709,7 +709,7 @@ test "a --face run into a missing folder leaves alone a planet that has come the
 
 fn gave_way(folder: Str) -> CommandResult {
   reason = "another run has saved there since this one began, so nothing was changed"
-  CommandResult { exit_code: 1, stderr: "planet: \"{folder}\": {reason}\n" }
+  CommandResult { exit_code: 1, stderr: "planet: {folder}: {reason}\n" }
 }
 
 test "a link in a file's place is replaced, so the planet that it leads to stays whole"
