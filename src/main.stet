@@ -101,6 +101,11 @@ fn run(options: Options) {
   // Once a folder is open, the run opens no other.
   claim before io.Folder.open_to_edit(_) { io.Folder.open_to_edit never returned _ }
 
+  // The run has its turn before the long work, unless it has --face and couldn't open the folder.
+  claim before Planet.new(_, _, _) {
+    io.Folder.lock returned _ or (options.face is not none and io.Folder.open_to_edit failed _)
+  }
+
   // One planet is made, as the options ask, and it's the one in both pictures and in the legend.
   claim Planet.new.calls.size <= 1
   claim before Planet.new(seed, share, cells) {

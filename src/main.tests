@@ -724,6 +724,78 @@ test "a link in a file's place is replaced, so the planet that it leads to stays
   })
 }
 
+// Locking the folder takes two more.
+const operations_to_lock = operations_to_open + 2
+
+test "a run that starts at any point of another leaves its own planet" with scenarios {
+  (earlier, later) = (each("", " --face 1"), each("", " --face 1"))
+  is_new = each(true, false)
+  with_tool(() => {
+    make("wanted --seed 2 --size 3{later}")
+    at_each_operation(operations_to_lock, operation => {
+      if not is_new { write_planet("a", "earlier") }
+
+      (outcome, some(second)) = sim.pause_at_file_operation(
+        operation,
+        1m,
+        () => run_command("a --size 2 --masses 1{earlier}"),
+        _ => start_for("a --seed 2 --size 3{later}", 100ms),
+      ) else return false
+
+      expect second.wait_for_exit(1m) == 0 and files_in("a") == files_in("wanted")
+      expect outcome.exit_code == 0 or (is_new and earlier != "" and outcome == gave_way("a"))
+      true
+    })
+  })
+}
+
+// Starts a run, and gives it this long. One that needn't wait takes about 60 ms.
+fn start_for(arguments: Str, time: Duration) -> scenarios.HostProcess {
+  process = scenarios.start_command(arguments)
+  _ = process.wait_for_exit(time)
+  process
+}
+
+test "a --face run into a missing folder gives way to a later run that has saved there"
+    with scenarios {
+  with_tool(() => {
+    make("wanted --seed 2 --size 3")
+    (outcome, _) = sim.pause_at_file_operation(
+      2,
+      1m,
+      () => run_command("w --size 2 --face 1"),
+      _ => make("w --seed 2 --size 3"),
+    )
+
+    expect outcome == gave_way("w") and files_in("w") == files_in("wanted")
+  })
+}
+
+test "a slow disk doesn't let a later run get ahead" with scenarios {
+  with_tool(() => {
+    make("wanted --seed 2 --size 3")
+    scenarios.set_disk_fault(:slow(2s))
+    first = start_for("w --size 2", 500ms)
+    scenarios.set_disk_fault(:ok)
+    make("w --seed 2 --size 3")
+    expect first.wait_for_exit(1m) == 0 and files_in("w") == files_in("wanted")
+  })
+}
+
+test "runs into different folders don't wait for each other" with scenarios {
+  other = each("a/v", "a", "a/w/inner")
+  with_tool(() => {
+    (outcome, code) = sim.pause_at_file_operation(
+      30,
+      1m,
+      () => run_command("a/w --size 2"),
+      _ => scenarios.start_command("{other} --size 2").wait_for_exit(1s) else -1,
+    )
+
+    expect outcome.exit_code == 0 and code == 0
+  })
+}
+
 // Returns what --masses adds to the legend, after the blank line. The rest has to be as without it.
 fn list_of_masses(options: Str) -> Text {
   plain = run_command("plain {options.cut_text(" --masses").0}").stdout
