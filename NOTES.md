@@ -27,6 +27,8 @@
     exactly as without `--centre`.
 12. Without `--centre`, every file is exactly as it was before that option came.
 13. A folder never holds files of two planets, even if folders are moved or relinked during a run.
+14. Within the two limits in README.md, a run never replaces the files of one that I started after
+    it.
 
 ## Other rules
 - One size N gives a map of 2N by N pixels, and a globe of N by N whose disk has a radius of N
@@ -77,7 +79,7 @@
   their permissions. The earlier legend, globe and `masses.ppm` are removed before the new map is
   saved, with or without `--masses`. So a run that's cut short may leave only some of the files, but
   never those of two planets. If it's killed, it may also leave a hidden, half-saved file, which the
-  next run removes. A second run into the same folder waits for the first.
+  next run removes.
 - A run keeps to the folder that it opened as it began. If that's moved, or a link to it is
   repointed, the run finishes there. If it's deleted, the run stops with exit code 1.
 - A `--face` run whose folder was missing stops with exit code 1, and changes nothing, if any of a

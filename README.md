@@ -28,6 +28,18 @@ On four cores, size 512 takes under a second, and size 7000 takes a minute and 1
 Finding the land masses takes about 40% longer. The exit code is 2 for a wrong option, and 1 if
 something couldn't be written.
 
+## Several runs at once
+A run into a folder waits for the one that's under way there, even if that hasn't begun to save. So
+the later run's planet is the one that stays. Runs into different folders don't wait for each other.
+There are two limits:
+- Runs that start at the same moment, or several that are waiting, may go in any order.
+- A wrong `--face` mustn't leave a folder behind, so a `--face` run into a missing folder doesn't
+  make others wait until it's ready to save. If it then finds that another run has saved there, it
+  stops with exit code 1, says so, and changes nothing.
+
+A run keeps to the folder that it began in. If you move that folder, or repoint the link to it, the
+run finishes there, and leaves alone any folder that has taken the name.
+
 ## Centring the map
 If the map's edge cuts a continent in two, choose another longitude for its middle:
 

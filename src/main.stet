@@ -160,8 +160,8 @@ fn run(options: Options) {
     }
   }
 
-  // The folder is opened before the long work. But --face may yet turn out to be a wrong option,
-  // which mustn't leave a folder behind.
+  // The folder is taken before the long work, so that later runs wait. But --face may yet turn out
+  // to be a wrong option, which mustn't leave a folder behind.
   path = options.folder.path()
   held: Output? = if options.face is none { Output.open(path) } else { Output.open_if_there(path) }
 
@@ -181,7 +181,6 @@ fn run(options: Options) {
   frame = Frame.around(sphere.longitude_from_degrees(options.centre else 0.0), grid)
 
   folder = held else Output.open_late(path)
-  _lock = folder.lock()
   folder.clear_for_map()
   save_map(folder, "map.ppm", frame, row => map.draw_row(planet, row))
 

@@ -724,8 +724,8 @@ test "a link in a file's place is replaced, so the planet that it leads to stays
   })
 }
 
-// Locking the folder takes two more.
-const operations_to_lock = operations_to_open + 2
+// Locking the folder takes three more: to open it again, to look at it, and to lock it.
+const operations_to_lock = operations_to_open + 3
 
 test "a run that starts at any point of another leaves its own planet" with scenarios {
   (earlier, later) = (each("", " --face 1"), each("", " --face 1"))

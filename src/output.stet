@@ -1,15 +1,16 @@
 // The folder that a run saves in. It's opened once, so the run keeps to it even if it's moved or
-// its name is given to another.
+// its name is given to another. Other runs into it wait until the Output is dropped.
 import file_trees
 import io
 
-pub type Output { folder: io.Folder }
+pub type Output { folder: io.Folder, lock: io.Lock }
 
 pub data SavedByAnother {}
 
 // Makes the folder if it's missing.
 pub fn Output.open(path: Path) -> Output {
-  // The sync comes later, since another folder could take the name while a slow disk did it.
+  // The sync comes later. While a slow disk did it, another run could get ahead, or another folder
+  // could take the name.
   io.make_folders(path, durable: false)
   Output.hold(io.Folder.open_to_edit(path), path)
 }
@@ -34,11 +35,10 @@ pub fn Output.open_late(path: Path) -> Output {
 }
 
 fn Output.hold(take folder: io.Folder, path: Path) -> Output {
+  lock = folder.lock()
   io.sync_parent(path)
-  Output { folder }
+  Output { folder, lock }
 }
-
-pub fn Output.lock(self) -> io.Lock { @folder.lock() }
 
 // No file may ever lie beside the map of another planet. So an earlier run's other files go before
 // its map is replaced, in case this run is cut short.
