@@ -782,6 +782,24 @@ test "a slow disk doesn't let a later run get ahead" with scenarios {
   })
 }
 
+test "a run that has been waiting goes before one that starts just after the folder comes free"
+    with scenarios {
+  with_tool(() => {
+    make("wanted --seed 3 --size 3")
+    waited = each(500ms, 3s, 8s, 12s)
+    (_, some(second)) = sim.pause_at_file_operation(
+      30,
+      1m,
+      () => run_command("w --size 2"),
+      _ => start_for("w --seed 2 --size 2", waited),
+    ) else panic("a run has more operations than that")
+
+    scenarios.wait(2ms)
+    make("w --seed 3 --size 3")
+    expect second.wait_for_exit(1m) == 0 and files_in("w") == files_in("wanted")
+  })
+}
+
 test "runs into different folders don't wait for each other" with scenarios {
   other = each("a/v", "a", "a/w/inner")
   with_tool(() => {
