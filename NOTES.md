@@ -82,6 +82,7 @@
   next run removes.
 - A run keeps to the folder that it opened as it began. If that's moved, or a link to it is
   repointed, the run finishes there. If it's deleted, the run stops with exit code 1.
+- A run waits for its turn for as long as it takes, and says so on standard error after 10 seconds.
 - A `--face` run whose folder was missing stops with exit code 1, and changes nothing, if any of a
   planet's four files is there by the time that it would save.
 - A link in the place of one of the four files is replaced, and what it leads to is left alone.

@@ -32,7 +32,8 @@ something couldn't be written.
 A run into a folder waits for the one that's under way there, even if that hasn't begun to save. So
 the later run's planet is the one that stays. Runs into different folders don't wait for each other.
 There are two limits:
-- Runs that start at the same moment, or several that are waiting, may go in any order.
+- Runs that start at the same moment, or several that are waiting, may go in any order. So may a run
+  that's waiting and one that starts within a millisecond or so of the folder's coming free.
 - A wrong `--face` mustn't leave a folder behind, so a `--face` run into a missing folder doesn't
   make others wait until it's ready to save. If it then finds that another run has saved there, it
   stops with exit code 1, says so, and changes nothing.

@@ -564,6 +564,7 @@ test "a folder's name can end in /., whether or not the folder exists yet" with 
 }
 
 test "two runs into one folder act as if one ran after the other" with scenarios {
+  set_time_limit(120s)  // The second run tries the lock all through each pause of the first.
   (first, second) = (each("", " --masses 2"), each("", " --masses 3"))
   with_tool(() => check_concurrent("out --seed 1 --size 3{first}", "out --seed 2 --size 3{second}"))
 }
@@ -797,6 +798,8 @@ test "a run that has been waiting goes before one that starts just after the fol
     scenarios.wait(2ms)
     make("w --seed 3 --size 3")
     expect second.wait_for_exit(1m) == 0 and files_in("w") == files_in("wanted")
+    expect second.stderr()
+      == if waited > 10s { "planet: waiting for another run to finish in w\n" } else { "" }
   })
 }
 

@@ -35,9 +35,25 @@ pub fn Output.open_late(path: Path) -> Output {
 }
 
 fn Output.hold(take folder: io.Folder, path: Path) -> Output {
-  lock = folder.lock()
+  lock = wait_for_turn(folder)
   io.sync_parent(path)
   Output { folder, lock }
+}
+
+// A long wait tries the lock less and less often, which would let in a run that starts just after
+// the folder comes free. So this waits a second at a time, and tries about every millisecond.
+fn wait_for_turn(folder: io.Folder) -> io.Lock {
+  var seconds = 0
+  loop {
+    return folder.lock(wait: 1s) catch io.Error { reason: :busy, .. } {
+      seconds += 1
+      if seconds == 10 {
+        Log.line("planet: waiting for another run to finish in {folder.name}")
+      }
+
+      continue
+    }
+  }
 }
 
 // No file may ever lie beside the map of another planet. So an earlier run's other files go before
