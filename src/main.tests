@@ -428,6 +428,41 @@ test "the view is rounded to the nearest microdegree, and 180 E is called 180 W"
   })
 }
 
+test "a half goes away from 0, by the decimal number that was typed" with scenarios {
+  (size, typed, rounded, line, reached) = each(
+    (
+      8,
+      "--lat -32.5000065 --lon 64.0385575",
+      "--lat -32.500007 --lon 64.038558",
+      "Globe faces     32.500007 S, 64.038558 E",
+      "0.299093",
+    ),
+    (
+      8,
+      "--lat 32.500006499999 --lon -1.302500035e2",
+      "--lat 32.500006 --lon -130.250004",
+      "Globe faces     32.500006 N, 130.250004 W",
+      "0.299093",
+    ),
+    (50, "--centre 66.5999995", "--centre 66.6", "Map centre      68.4 E", "0.299915"),
+    (50, "--centre -66.6000005", "--centre -66.600001", "Map centre      68.4 W", "0.299915"),
+    (32, "--land 0.2559085", "--land 0.255909", "Land requested  0.255909", "0.256146"),
+    (
+      8,
+      "--lat +.5e-6 --lon -5.E-7",
+      "--lat 0.000001 --lon -0.000001",
+      "Globe faces     0.000001 N, 0.000001 W",
+      "0.299093",
+    ),
+    (8, "--lat -1e-320 --lon 0179.99999950", "--lon 180", "Globe faces     0 N, 180 W", "0.299093"),
+  )
+  with_tool(() => {
+    expect_same_files("--size {size} {typed}", "--size {size} {rounded}")
+    expect read_legend("a").contains("\n{line}\n")
+    expect read_legend("a").contains("\nLand reached    {reached}\n")
+  })
+}
+
 test "the map uses every color in the legend, and no other" with scenarios {
   with_tool(() => {
     make("out --size 24")
