@@ -1,12 +1,5 @@
 # Notes
 
-## Open questions
-- Is it all right that `--centre` goes to the nearest edge between two columns? At size 512,
-  `--centre 60` gives a map whose middle is 60.117188 E, and the legend says so. To put exactly 60 E
-  there, the pixels would have to cover other ground than the globe's and the masses' do, which would
-  break rules 1, 3 and 9, or else rule 11. At a size that's a multiple of 180, every whole degree is
-  exact.
-
 ## Rules that must always hold
 1. The globe and the map have the same coastlines: a globe pixel has the color of the map pixel
    that covers the point under its centre.
@@ -25,7 +18,8 @@
 10. A mass's position is always on that mass, never in the sea or on another.
 11. It's the same planet wherever I centre the map: `globe.ppm` and the rest of the legend are
     exactly as without `--centre`.
-12. Without `--centre`, every file is exactly as it was before that option came.
+12. The same options give exactly the files that earlier versions did, apart from the halves that
+    those rounded toward 0. So without `--centre`, every other file is as before that option came.
 13. A folder never holds files of two planets, even if folders are moved or relinked during a run.
 14. Within the two limits in README.md, a run never replaces the files of one that I started after
     it.
@@ -34,9 +28,10 @@
 - One size N gives a map of 2N by N pixels, and a globe of N by N whose disk has a radius of N
   half-pixels. The globe has no lighting, and no more detail than the map.
 - The size is at most 90,000,000. Beyond that a column is under two microdegrees wide, and rule 4
-  could break.
-- The land fraction is rounded to a millionth, and the view to a microdegree. 180° E is the same view
-  as 180° W, which is what the legend calls it.
+  could break. A huge size gets no warning.
+- The land fraction is rounded to a millionth, and the view to a microdegree. A half goes away from
+  0, by the decimal number that was typed, and the files are exactly those of the rounded value.
+  180° E is the same view as 180° W, which is what the legend calls it.
 - Sea level is set from the map's own pixels. So a seed has the same ground at every size, but its
   coast can shift slightly, and a tiny map can miss the requested fraction by a lot.
 - A sea level is one of the 65,536 steps of height, or is above them all. The steps stay as they
@@ -60,6 +55,7 @@
 - A walk goes from a pixel to one that shares a side with it, also across the date line and the
   map's sides. It can't go through a corner or a pole.
 - A mass's share is by true area, and is rounded by itself, like "Land reached". So is "Other land".
+  A share that's within a trillionth of a half may round either way.
   Masses are numbered by their rounded shares, and equal ones by their first pixels in reading
   order: rows from the north, each from 180° W, wherever the map is centred.
 - A mass's position is the centre of one of its pixels, rounded north and west to a microdegree.

@@ -24,6 +24,10 @@ That saves three files in the folder `world`, and prints the legend:
 | `--masses` | how many land masses to list, from 1 up. It also saves `masses.ppm` | none |
 | `--face` | the number of a land mass for the globe to face, in place of `--lat` and `--lon` | none |
 
+`--land`, `--lat`, `--lon` and `--centre` are rounded to six places, and a half goes away from 0.
+That's exact for numbers of up to 15 significant digits. One with more, if it's very near a half, may
+go either way.
+
 On four cores, size 512 takes under a second, and size 7000 takes a minute and 14 MB of memory.
 Finding the land masses takes about 40% longer. The exit code is 2 for a wrong option, and 1 if
 something couldn't be written.

@@ -79,7 +79,10 @@ pub proof fn each_column_has_one_place(frame: Frame, column: Int, x: Int) {
     == (x == (column - frame.middle_column + frame.grid.rows).floor_mod(frame.grid.columns()))
 }
 
+// As a constant, this is worked out for the prover, which can't follow the rounding of decimals.
+const centre_zero = sphere.longitude_from_degrees(0.0)
+
 pub proof fn centre_zero_moves_nothing(grid: Grid, row: List<Color>) {
   require row.size == grid.columns()
-  claim Frame.around(sphere.longitude_from_degrees(0.0), grid).arrange(row) == row
+  claim Frame.around(centre_zero, grid).arrange(row) == row
 }

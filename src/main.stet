@@ -7,12 +7,13 @@ import ./grid { Grid, ImageSize }
 import ./legend
 import ./map
 import ./masses { Masses }
+import ./millionths
 import ./output { Output, SavedByAnother }
 import ./planet { Planet }
 import ./ppm { Color }
 import ./sphere { Longitude, Position }
 import ./strips { Strips }
-import ./survey { Share, whole }
+import ./survey { Share }
 
 type Fraction = F64 where 0.0 <= it <= 1.0, "has to be from 0 to 1"
 type DegreesNorth = F64 where -90.0 <= it <= 90.0, "has to be from -90 to 90"
@@ -62,9 +63,7 @@ Options is cli.Cli {
 
 data NoSuchMass { mass_count: Int }
 
-fn to_share(fraction: Fraction) -> Share {
-  (fraction * F64(whole)).round().to_int(0, whole) else panic("a fraction is from 0 to 1")
-}
+fn to_share(fraction: Fraction) -> Share { millionths.nearest(fraction) }
 
 // Holds only one row at a time, so a large image needs little memory.
 fn save_image(

@@ -9,6 +9,7 @@ import server/scenarios {
 import ./grid { Cell }
 import ./relief { Relief }
 import ./sketch { Sketch }
+import ./survey { whole }
 import ./terrain { Terrain }
 
 fn with_tool(scene: fn()) { scenarios.run(main, autostart: false, scene) }

@@ -1,6 +1,7 @@
 // Positions on the planet's surface, and the points in space that they stand for.
 import vectors { Vec2, Vec3, vec2, vec3 }
 import extra/space
+import ./millionths
 
 // Angles are in trillionths of a degree. That's about as fine as the trigonometry is accurate, so
 // rounding to it puts a point that belongs on a map pixel's edge there, and hardly any other.
@@ -37,28 +38,22 @@ pub fn Position.of(point: Point) -> Position {
   Position { latitude, longitude: to_longitude(angle_of(point.xy())) }
 }
 
-fn angle_of(vector: Vec2<F64>) -> Int { round_angle(space.angle_of(vector).to_degrees(), 1) }
+fn angle_of(vector: Vec2<F64>) -> Int {
+  (space.angle_of(vector).to_degrees() * F64(degree)).round().to_int(-half_turn, half_turn)
+    else panic("an angle is from -180° to 180°")
+}
 
 // Returns the nearest position in whole microdegrees.
 pub fn Position.from_degrees(latitude: F64, longitude: F64) -> Position {
   Position {
-    latitude: round_angle(latitude, microdegree),
+    latitude: millionths.nearest(latitude) * microdegree,
     longitude: longitude_from_degrees(longitude),
   }
 }
 
 // Returns the nearest longitude in whole microdegrees.
 pub fn longitude_from_degrees(degrees: F64) -> Longitude {
-  to_longitude(round_angle(degrees, microdegree))
-}
-
-// Returns the nearest angle that's a multiple of the step.
-fn round_angle(degrees: F64, step: Int) -> Int {
-  require step == 1 or step == microdegree
-
-  steps = (degrees * F64(degree / step)).round().to_int(-half_turn / step, half_turn / step)
-    else panic("an angle is from -180° to 180°")
-  steps * step
+  to_longitude(millionths.nearest(degrees) * microdegree)
 }
 
 // Turns the position about the planet's axis. A pole stays where it is, and is given longitude 0.
