@@ -131,6 +131,12 @@ globe to face.
   tested.
 - `--face` picks the position of the mass that has that number.
 
+**The folder.** These also hold in a run that fails.
+- Once a run has opened its folder, it never opens it by name again. It saves and removes files only
+  through an open folder, and never by a path that could come to lead elsewhere.
+- A run has taken the folder's lock before it works out its planet, unless it has `--face` and
+  couldn't open the folder. That it keeps the lock, and that other runs then wait, is only tested.
+
 ## What's only tested
 - The ground is continuous across the date line and the poles, and is as rough there as elsewhere.
   That's tested on the heights, and on the saved maps of 100 seeds.
@@ -150,6 +156,11 @@ globe to face.
 - With `--masses` and `--face`, size 4096 takes at most twice as long as without. `slow/masses.sh`
   checks that, and has to be run by hand. Its memory, 13 MB, was measured by hand.
 - A run that fails, or two runs at once, never leave files of different planets in one folder.
+- Once a run has opened its folder, another that takes the name keeps its files, and the run finishes
+  in its own, or fails if that was deleted. That's tried before each of the run's file operations.
+- Within the two limits above, the later of two runs leaves its planet, wherever the earlier one had
+  got to. Runs into different folders don't wait.
+- A folder's name can end in `/.`, whether or not the folder exists.
 
-That the noise and the angles stay within their ranges, and that the sums of areas don't overflow,
-is checked at run time.
+That the noise, the angles and the rounded options stay within their ranges, and that the sums of
+areas don't overflow, is checked at run time.
