@@ -49,6 +49,10 @@ test "$(LC_ALL=C tr -dc '\310' < pond/map.ppm | wc -c)" -gt 0
 "$PROGRAM" plain > /dev/null
 "$PROGRAM" spelled --seed 1 --land 0.3 --size 512 --lat 0 --lon 0 > /dev/null
 diff -r plain spelled
+test "$(head -n 4 plain/legend.txt)" = "Seed            1
+Globe faces     0 N, 0 E
+Land requested  0.300000
+Land reached    0.299995"
 
 # The files don't depend on how many cores share the work.
 if command -v taskset > /dev/null; then
