@@ -6,55 +6,13 @@ import sim
 import server/scenarios {
   CommandResult, check_concurrent, main_host, read_file, read_file_bytes, run_command,
 }
+import ./end_to_end/images { Image, map_pixel_under, read_image }
+import ./end_to_end/runs { SmallSize, expect_same_files, file_names, files_in, make, read_legend }
 import ./grid { Cell }
 import ./relief { Relief }
-import ./sketch { Sketch }
 import ./survey { whole }
-import ./terrain { Terrain }
 
-fn with_tool(scene: fn()) { scenarios.run(main, autostart: false, scene) }
-
-fn make(arguments: Str) { expect run_command(arguments).exit_code == 0 }
-
-data Image { width: Int, height: Int, bytes: List<u8> }
-
-fn read_image(path: Str, width: Int, height: Int) -> Image {
-  file = read_file_bytes(path) else panic("{path} is missing")
-  bytes = file.strip_prefix("P6\n{width} {height}\n255\n") else panic("the header is wrong")
-  expect bytes.size == 3 * width * height
-  Image { width, height, bytes }
-}
-
-fn Image.at(self, x: Int, y: Int) -> Color {
-  start = 3 * (y * @width + x)
-  ppm.rgb(@bytes[start], @bytes[start + 1], @bytes[start + 2])
-}
-
-// Returns the place of the pixel's color in the legend, from 0 for snow to 13 for the abyss.
-fn Image.band(self, x: Int, y: Int) -> Int {
-  Terrain.all.find_where(terrain => terrain.color == @at(x, y)) else panic("it's in the legend")
-}
-
-fn Image.is_land(self, x: Int, y: Int) -> Bool { @at(x, y).blue < @at(x, y).green }
-
-// Returns the exact share of the sphere that a pixel in this row of a map covers.
-fn Image.pixel_area(self, y: Int) -> F64 {
-  ring = ((pi * F64(y) / F64(@height)).cos() - (pi * F64(y + 1) / F64(@height)).cos()) / 2.0
-  ring / F64(@width)
-}
-
-fn Image.area_where(self, is_counted: fn(Int, Int) -> Bool) -> F64 {
-  var area = 0.0
-  for y in 0..@height {
-    for x in 0..@width {
-      if is_counted(x, y) { area += @pixel_area(y) }
-    }
-  }
-
-  area
-}
-
-fn Image.land_fraction(self) -> F64 { @area_where((x, y) => @is_land(x, y)) }
+pub fn with_tool(scene: fn()) { scenarios.run(main, autostart: false, scene) }
 
 test "the map has the land that was asked for, by area" with scenarios {
   land = each(0.02, 0.3, 0.5, 0.95)
@@ -95,7 +53,6 @@ test "each band has its share of the land or of the sea, and snow has 2% of the 
   })
 }
 
-type SmallSize = Int where 1 <= it <= 10
 data Spot { height: Int, area: F64, band: Int }
 
 fn make_spots(seed: u64, land: Share, size: SmallSize) -> List<Spot> {
@@ -168,71 +125,6 @@ fn area_of(spots: [Spot], is_counted: fn(Spot) -> Bool) -> F64 {
   }
 
   area
-}
-
-// One planet may have a cliff anywhere, so the tests of seams add up the steps on many. Each map is
-// 32 by 16 pixels.
-fn make_many_maps() -> List<Image> {
-  var maps = List<Image>()
-  for seed in 0..100 {
-    make("out --seed {seed} --land 0.5 --size 16")
-    maps.push(read_image("out/map.ppm", 32, 16))
-  }
-
-  maps
-}
-
-// Returns how many bands lie between two pixels, on average over the maps and over `count` pairs.
-fn mean_step(maps: [Image], count: Int, pair: fn(Int) -> ((Int, Int), (Int, Int))) -> F64 {
-  var total = 0
-  for i in 0..count {
-    (from, to) = pair(i)
-    total += maps.sum(flat => (flat.band(from.0, from.1) - flat.band(to.0, to.1)).abs())
-  }
-
-  F64(total) / F64(count * maps.size)
-}
-
-test "the saved map's sides meet as smoothly as any two columns do" with scenarios {
-  with_tool(() => {
-    maps = make_many_maps()
-    usual = mean_step(maps, 31 * 16, i => ((i / 16, i % 16), (i / 16 + 1, i % 16)))
-    over_date_line = mean_step(maps, 16, y => ((31, y), (0, y)))
-    expect 0.8 < over_date_line / usual < 1.25
-  })
-}
-
-test "the saved map closes up at each pole, with no pinch" with scenarios {
-  with_tool(() => {
-    maps = make_many_maps()
-    usual = mean_step(maps, 32, x => ((x, 7), (x, 8)))
-    for y in [0, 15] {
-      // Opposite pixels of an outermost row are one row's height apart, by way of the pole.
-      over_pole = mean_step(maps, 16, x => ((x, y), (x + 16, y)))
-      expect 0.8 < over_pole / usual < 1.25
-
-      // Neighbors in that row are a tenth as far apart, and differ by about a fifth as much.
-      around_pole = mean_step(maps, 32, x => ((x, y), ((x + 1) % 32, y)))
-      expect around_pole / usual < 0.25
-    }
-  })
-}
-
-// Returns the column and row of the map that a globe pixel shows, or none if it shows space. These
-// are the textbook formulas for the orthographic projection (Snyder, 20-14 and 20-15).
-fn map_pixel_under(x: Int, y: Int, size: Int, lat: F64, lon: F64) -> (Int, Int)? {
-  right = (F64(x) + 0.5) / (F64(size) / 2.0) - 1.0
-  up = 1.0 - (F64(y) + 0.5) / (F64(size) / 2.0)
-  rho = (right * right + up * up).sqrt()
-  if rho > 1.0 { return none }
-
-  facing = lat.to_radians()
-  cos_c = rho.asin().cos()
-  north = (cos_c * facing.sin() + up * facing.cos()).asin()
-  east = lon.to_radians() + right.atan2(cos_c * facing.cos() - up * facing.sin())
-  column = ((east / pi + 1.0) * F64(size)).floor().to_int() else panic("it's finite")
-  row = ((0.5 - north / pi) * F64(size)).floor().to_int() else panic("it's finite")
-  (column.floor_mod(2 * size), row)
 }
 
 test "each globe pixel is black space, or the map pixel that covers its point" with scenarios {
@@ -335,10 +227,6 @@ test "a pole in the middle of the globe shows the map pixel just east of longitu
     // On this planet, no other pixel of the row has that color.
     expect List.filled_by(10, x => x).filter(x => flat.at(x, row) == middle) == [5]
   })
-}
-
-fn read_legend(folder: Str) -> Text {
-  read_file("{folder}/legend.txt") else panic("the legend is missing")
 }
 
 test "the legend gives the land that the map has, even when that misses the request"
@@ -1042,14 +930,6 @@ test "no count is too large" with scenarios {
   })
 }
 
-fn Image.sketch(self) -> Sketch {
-  rows = List.filled_by(@height, y => {
-    List.filled_by(@width, x => if @is_land(x, y) { "#" } else { "." }).join("")
-  })
-
-  Sketch { rows }
-}
-
 // Returns the map pixel that covers a position such as "15 N, 135 W".
 fn Image.cell_at(self, position: Str) -> Cell {
   [lat, north, lon, east] = position.words().list() else panic("a position has four words")
@@ -1141,18 +1021,6 @@ test "the globe can face a mass that isn't listed" with scenarios {
 
       """)
   })
-}
-
-const file_names: List<Text> = ["map.ppm", "globe.ppm", "masses.ppm", "legend.txt"]
-
-fn files_in(folder: Str) -> List<List<u8>?> {
-  file_names.map(name => read_file_bytes("{folder}/{name}"))
-}
-
-fn expect_same_files(a: Str, b: Str) {
-  expect run_command("a {a}") == CommandResult { stdout: read_legend("a") }
-  make("b {b}")
-  expect files_in("a") == files_in("b")
 }
 
 // The first one's true longitude is 39.8571428…° E.
