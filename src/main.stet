@@ -15,9 +15,9 @@ import ./sphere { Longitude, Position }
 import ./strips { Strips }
 import ./survey { Share }
 
-type Fraction = F64 where 0.0 <= it <= 1.0, "has to be from 0 to 1"
-type DegreesNorth = F64 where -90.0 <= it <= 90.0, "has to be from -90 to 90"
-type DegreesEast = F64 where -180.0 <= it <= 180.0, "has to be from -180 to 180"
+pub type Fraction = F64 where 0.0 <= it <= 1.0, "has to be from 0 to 1"
+pub type DegreesNorth = F64 where -90.0 <= it <= 90.0, "has to be from -90 to 90"
+pub type DegreesEast = F64 where -180.0 <= it <= 180.0, "has to be from -180 to 180"
 
 // A whole number of 1 or more, however large.
 data Count { value: Int } where value >= 1

@@ -9,123 +9,9 @@ import server/scenarios {
 import ./end_to_end/images { Image, map_pixel_under, read_image }
 import ./end_to_end/runs { SmallSize, expect_same_files, file_names, files_in, make, read_legend }
 import ./grid { Cell }
-import ./relief { Relief }
 import ./survey { whole }
 
 pub fn with_tool(scene: fn()) { scenarios.run(main, autostart: false, scene) }
-
-test "the map has the land that was asked for, by area" with scenarios {
-  land = each(0.02, 0.3, 0.5, 0.95)
-  with_tool(() => {
-    make("out --seed {each(0, 7)} --land {land} --size 40")
-    expect (read_image("out/map.ppm", 80, 40).land_fraction() - land).abs() < 0.001
-  })
-}
-
-test "an ocean world has no land, and a dry world has no sea" with scenarios {
-  size = each(1, 2, 25)
-  with_tool(() => {
-    make("wet --land 0 --size {size}")
-    expect read_image("wet/map.ppm", 2 * size, size).land_fraction() == 0.0
-    make("dry --land 1 --size {size}")
-    expect read_image("dry/map.ppm", 2 * size, size).land_fraction() > 1.0 - 1e-9
-  })
-}
-
-// Returns the share of the surface that each band should cover, together with those above it. The
-// percentages are written out again here, so that a slip in terrain.stet can't change both.
-fn shares_from_top(land: F64) -> List<F64> {
-  of_land = [2.0, 5.0, 12.0, 24.0, 42.0, 66.0, 93.0, 100.0].map(percent => land * percent / 100.0)
-  of_sea = [6.0, 16.0, 34.0, 60.0, 84.0, 100.0].map(percent => (1.0 - land) * percent / 100.0)
-  of_land + of_sea.map(share => land + share)
-}
-
-test "each band has its share of the land or of the sea, and snow has 2% of the land"
-    with scenarios {
-  land = each(0.1, 0.3, 0.8)
-  with_tool(() => {
-    make("out --land {land} --size 48")
-    flat = read_image("out/map.ppm", 96, 48)
-    for band, share in shares_from_top(land) {
-      // That's the area of two pixels, and less than 1% of the land or of the sea.
-      expect (flat.area_where((x, y) => flat.band(x, y) <= band) - share).abs() < 0.0007
-    }
-  })
-}
-
-data Spot { height: Int, area: F64, band: Int }
-
-fn make_spots(seed: u64, land: Share, size: SmallSize) -> List<Spot> {
-  make("out --seed {seed} --land {F64(land) / 1e6} --size {size}")
-  flat = read_image("out/map.ppm", 2 * size, size)
-  ground = Relief.new(seed)
-  var spots = List<Spot>()
-  for row in 0..size {
-    for column in 0..2 * size {
-      height = ground.height_at(Grid { rows: size }.centre_of(Cell { column, row }))
-      spots.push(Spot { height, area: flat.pixel_area(row), band: flat.band(column, row) })
-    }
-  }
-
-  spots
-}
-
-// Returns all the areas that a level can leave above it, from least to most.
-fn possible_areas(spots: [Spot]) -> List<F64> {
-  var areas = spots.map(lowest => area_of(spots, spot => spot.height >= lowest.height))
-  areas.push(0.0)
-  areas.sorted_by(area => area)
-}
-
-fn expect_nearest_bands(seed: u64, land: Share, size: SmallSize) {
-  spots = make_spots(seed, land, size)
-  expect spots.all(a => spots.all(b => a.height < b.height or a.band <= b.band))
-
-  possible = possible_areas(spots)
-  for band, share in shares_from_top(F64(land) / 1e6) {
-    reached = area_of(spots, spot => spot.band <= band)
-    expect possible.all(area => (reached - share).abs() <= (area - share).abs() + 1e-8)
-  }
-}
-
-test "the bands go by height, and no other level would bring one nearer to its share" (
-  seed: u64,
-  land: Share,
-  size: SmallSize,
-) with scenarios {
-  with_tool(() => expect_nearest_bands(seed, land, size))
-}
-
-// A slight error in a share only shows when that's about halfway between two possible areas. So
-// this finds the request that puts a band's share there, and tries the millionths on either side.
-test "a band gets the nearer of two levels, even when it's a close call" (
-  seed: u64,
-  size: SmallSize,
-  pick: u8,
-) with scenarios {
-  with_tool(() => {
-    possible = possible_areas(make_spots(seed, 0, size))
-    step = Int(pick) % (possible.size - 1)
-    halfway = (possible[step] + possible[step + 1]) / 2.0
-    for band, least in shares_from_top(0.0) {
-      most = shares_from_top(1.0)[band]
-      if not (least < halfway < most) { continue }
-
-      land = ((halfway - least) / (most - least) * 1e6).to_int_clamped(0, whole - 1)
-      expect_nearest_bands(seed, land, size)
-      expect_nearest_bands(seed, land + 1, size)
-    }
-  })
-}
-
-fn area_of(spots: [Spot], is_counted: fn(Spot) -> Bool) -> F64 {
-  var area = 0.0
-  for spot in spots {
-    if is_counted(spot) { area += spot.area }
-  }
-
-  area
-}
 
 test "each globe pixel is black space, or the map pixel that covers its point" with scenarios {
   (size, lat, lon) = each(
@@ -226,17 +112,6 @@ test "a pole in the middle of the globe shows the map pixel just east of longitu
 
     // On this planet, no other pixel of the row has that color.
     expect List.filled_by(10, x => x).filter(x => flat.at(x, row) == middle) == [5]
-  })
-}
-
-test "the legend gives the land that the map has, even when that misses the request"
-    with scenarios {
-  size = each(1, 2, 3, 24)
-  with_tool(() => {
-    make("out --land 0.37 --size {size}")
-    reported = read_legend("out").lines()[3].strip_prefix("Land reached    ")?.to_float()
-      else panic("the fourth line has the fraction")
-    expect (read_image("out/map.ppm", 2 * size, size).land_fraction() - reported).abs() < 1e-6
   })
 }
 
@@ -466,45 +341,6 @@ test "every option goes to the nearest millionth, up to 15 digits, and a half aw
   }
 }
 
-test "the map uses every color in the legend, and no other" with scenarios {
-  with_tool(() => {
-    make("out --size 24")
-    colors = read_image("out/map.ppm", 48, 24).bytes.chunks(3).map(pixel => "#{codec.hex(pixel)}")
-    listed =
-      read_legend("out").words().filter(word => word.starts_with("#")).map(word => Text(word))
-    expect Set.of(colors) == Set.of(listed)
-  })
-}
-
-test "the seed decides the planet" with scenarios {
-  with_tool(() => {
-    make("a --seed 5 --size 8")
-    make("b --seed 5 --size 8")
-    make("c --seed 18446744073709551615 --size 8")
-    expect read_image("a/map.ppm", 16, 8) == read_image("b/map.ppm", 16, 8)
-    expect read_image("a/map.ppm", 16, 8) != read_image("c/map.ppm", 16, 8)
-  })
-}
-
-// Each pixel of the small map has the same centre as the middle one of nine in the large map. Their
-// bands can differ, since the levels are set from each map's own pixels, but not their order.
-test "a seed has the same ground at every size" (seed: u64, size: SmallSize) with scenarios {
-  with_tool(() => {
-    make("small --seed {seed} --size {size}")
-    make("large --seed {seed} --size {3 * size}")
-    small = read_image("small/map.ppm", 2 * size, size)
-    large = read_image("large/map.ppm", 6 * size, 3 * size)
-    var bands = Set<(Int, Int)>()
-    for y in 0..size {
-      for x in 0..2 * size {
-        bands.add((small.band(x, y), large.band(3 * x + 1, 3 * y + 1)))
-      }
-    }
-
-    expect bands.all(a => bands.all(b => a.0 >= b.0 or a.1 <= b.1))
-  })
-}
-
 test "the view changes neither the map nor the land in the legend" with scenarios {
   seed = each(0, 7)
   lat = each(-90.0, -33.9, 0.0, 48.85, 90.0)
@@ -514,21 +350,6 @@ test "the view changes neither the map nor the land in the legend" with scenario
     make("turned --seed {seed} --size 8 --lat {lat} --lon {lon}")
     expect read_image("turned/map.ppm", 16, 8) == read_image("front/map.ppm", 16, 8)
     expect read_legend("turned").lines()[2..] == read_legend("front").lines()[2..]
-  })
-}
-
-test "more land never turns a land pixel into sea" (
-  seed: u64,
-  a: Fraction,
-  b: Fraction,
-  size: SmallSize,
-) with scenarios {
-  with_tool(() => {
-    make("less --seed {seed} --size {size} --land {min(a, b)}")
-    make("more --seed {seed} --size {size} --land {max(a, b)}")
-    less = read_image("less/map.ppm", 2 * size, size)
-    more = read_image("more/map.ppm", 2 * size, size)
-    expect less.area_where((x, y) => less.is_land(x, y) and not more.is_land(x, y)) == 0.0
   })
 }
 
