@@ -1,119 +1,15 @@
 // These tests run the real main on a simulated machine, and look only at what a user would see.
 import codec
 import file_details
-import math { pi }
 import sim
 import server/scenarios {
   CommandResult, check_concurrent, main_host, read_file, read_file_bytes, run_command,
 }
-import ./end_to_end/images { Image, map_pixel_under, read_image }
+import ./end_to_end/images { read_image }
 import ./end_to_end/runs { SmallSize, expect_same_files, file_names, files_in, make, read_legend }
-import ./grid { Cell }
 import ./survey { whole }
 
 pub fn with_tool(scene: fn()) { scenarios.run(main, autostart: false, scene) }
-
-test "each globe pixel is black space, or the map pixel that covers its point" with scenarios {
-  (size, lat, lon) = each(
-    (32, 0.0, 0.0),
-    (33, 48.85, 2.35),
-    (32, -33.9, 180.0),
-    (31, 12.0, -179.0),
-    (32, 90.0, 10.0),
-    (32, -90.0, -77.0),
-    (1, 5.0, 5.0),
-  )
-  with_tool(() => {
-    make("out --land 0.5 --size {size} --lat {lat} --lon {lon}")
-    flat = read_image("out/map.ppm", 2 * size, size)
-    round = read_image("out/globe.ppm", size, size)
-    for y in 0..size {
-      for x in 0..size {
-        expect round.at(x, y) == match map_pixel_under(x, y, size, lat, lon) {
-          some((column, row)) => flat.at(column, row)
-          none => ppm.rgb(0, 0, 0)
-        }
-      }
-    }
-  })
-}
-
-// Returns the views that put the point under a globe pixel on an edge between two of the map's
-// columns, by turning the globe, or between two of its rows, by tilting it.
-fn views_onto_edges(x: Int, y: Int, size: Int, lat: F64, lon: F64) -> List<(F64, F64)> {
-  right = F64(2 * x + 1) / F64(size) - 1.0
-  up = 1.0 - F64(2 * y + 1) / F64(size)
-  if right * right + up * up > 1.0 { return [] }
-
-  toward = (1.0 - right * right - up * up).sqrt()
-  east = right.atan2(toward * lat.to_radians().cos() - up * lat.to_radians().sin()).to_degrees()
-  var views = List<(F64, F64)>()
-  for edge in 0..2 * size {
-    views.push((lat, 180.0 * F64(edge) / F64(size) - 180.0 - east))
-  }
-
-  for edge in 1..size {
-    sine = (pi * F64(edge) / F64(size)).cos() / (1.0 - right * right).sqrt()
-    if sine.abs() <= 1.0 {
-      views.push(((sine.asin() - up.atan2(toward)).to_degrees(), lon))
-    }
-  }
-
-  views.filter(view => view.0.abs() <= 90.0 and view.1.abs() <= 180.0)
-}
-
-fn to_microdegree(degrees: F64) -> F64 { (degrees * 1e6).round() / 1e6 }
-
-// A point hardly ever lands this near an edge by chance, except on a large globe. So the views are
-// aimed at the edges, and miss them to either side, by what's lost in rounding to a microdegree.
-test "a point beside an edge between map pixels shows the one on its own side" (
-  seed: u64,
-  size: SmallSize,
-  pixel: (u8, u8),
-  start: (DegreesNorth, DegreesEast),
-) with scenarios {
-  (x, y) = (Int(pixel.0) % size, Int(pixel.1) % size)
-  with_tool(() => {
-    for view in views_onto_edges(x, y, size, to_microdegree(start.0), to_microdegree(start.1)) {
-      (lat, lon) = (to_microdegree(view.0), to_microdegree(view.1))
-      (column, row) = map_pixel_under(x, y, size, lat, lon) else panic("it's on the disk")
-
-      // The formulas can't place a point that's right on an edge, so globe.tests has those.
-      nudges = [(-1e-10, -1e-10), (-1e-10, 1e-10), (1e-10, -1e-10), (1e-10, 1e-10)]
-      if nudges.any(off => map_pixel_under(x, y, size, lat + off.0, lon + off.1) != (column, row)) {
-        continue
-      }
-
-      make("out --seed {seed} --land 0.5 --size {size} --lat {lat} --lon {lon}")
-      expect read_image("out/globe.ppm", size, size).at(x, y)
-        == read_image("out/map.ppm", 2 * size, size).at(column, row)
-    }
-  })
-}
-
-// The globe's lower right pixel is 35.2643897° east of its middle, and so just west of longitude 0.
-test "a point that's a third of a microdegree off the coast is sea on the globe too"
-    with scenarios {
-  with_tool(() => {
-    make("out --land 0.5 --size 2 --lon -35.26439")
-    flat = read_image("out/map.ppm", 4, 2)
-    expect not flat.is_land(1, 1) and flat.is_land(2, 1)
-    expect read_image("out/globe.ppm", 2, 2).at(1, 1) == flat.at(1, 1)
-  })
-}
-
-test "a pole in the middle of the globe shows the map pixel just east of longitude 0"
-    with scenarios {
-  (lat, row) = each((90, 0), (-90, 4))
-  with_tool(() => {
-    make("out --seed 3 --size 5 --lat {lat} --lon {each(0, 90, 135, 180, -45, -135)}")
-    flat = read_image("out/map.ppm", 10, 5)
-    middle = read_image("out/globe.ppm", 5, 5).at(2, 2)
-
-    // On this planet, no other pixel of the row has that color.
-    expect List.filled_by(10, x => x).filter(x => flat.at(x, row) == middle) == [5]
-  })
-}
 
 const color_key = """
   Colors, from highest to lowest:
@@ -339,18 +235,6 @@ test "every option goes to the nearest millionth, up to 15 digits, and a half aw
       }
     }
   }
-}
-
-test "the view changes neither the map nor the land in the legend" with scenarios {
-  seed = each(0, 7)
-  lat = each(-90.0, -33.9, 0.0, 48.85, 90.0)
-  lon = each(-180.0, -60.0, 0.0, 151.2)
-  with_tool(() => {
-    make("front --seed {seed} --size 8")
-    make("turned --seed {seed} --size 8 --lat {lat} --lon {lon}")
-    expect read_image("turned/map.ppm", 16, 8) == read_image("front/map.ppm", 16, 8)
-    expect read_legend("turned").lines()[2..] == read_legend("front").lines()[2..]
-  })
 }
 
 test "a value that's out of range is refused by name" with scenarios {
@@ -751,18 +635,6 @@ test "no count is too large" with scenarios {
   })
 }
 
-// Returns the map pixel that covers a position such as "15 N, 135 W".
-fn Image.cell_at(self, position: Str) -> Cell {
-  [lat, north, lon, east] = position.words().list() else panic("a position has four words")
-  from_pole = 90.0
-    - (lat.to_float() else panic("a number")) * if north == "N," { 1.0 } else { -1.0 }
-  around = 180.0 + (lon.to_float() else panic("a number")) * if east == "E" { 1.0 } else { -1.0 }
-  Cell {
-    column: (around / 360.0 * F64(@width)).floor().to_int() else panic("it's finite"),
-    row: (from_pole / 180.0 * F64(@height)).floor().to_int() else panic("it's finite"),
-  }
-}
-
 // The colors are written out again here, so that a slip in masses.stet can't change both.
 fn expect_masses_of_the_map(seed: u64, land: Share, size: Int, count: Int) {
   colors = ["e6194b", "3cb44b", "ffe119", "f58231", "c832a0", "9a6324", "aaffc3", "fabed4"]
@@ -916,154 +788,4 @@ test "a run without --masses removes a half-saved masses.ppm, and no other file"
     make("out --size 1")
     expect read_file(half_saved) is none and others.all(name => read_file(name) == "mine")
   })
-}
-
-// Returns the image with its first `count` columns moved to its right-hand end.
-fn Image.moved(self, count: Int) -> Image {
-  rows = @bytes.chunks(3 * @width).map(row => concat([row[3 * count..], row[..3 * count]]))
-  Image { ..self, bytes: rows.join([]) }
-}
-
-// Checks all that --centre changes, and that it changes nothing else. Returns the legend's lines.
-fn expect_centred(options: Str, size: Int, centre: Str, middle: Str, moved: Int) -> List<Text> {
-  make("plain --size {size} {options}")
-  outcome = run_command("out --size {size} --centre {centre} {options}")
-  expect outcome == CommandResult { stdout: read_legend("out") }
-  expect outcome.stdout == read_legend("plain")
-    .replace("\nLand requested", "\nMap centre      {middle}\nLand requested")
-
-  expect read_image("out/globe.ppm", size, size) == read_image("plain/globe.ppm", size, size)
-  expect read_image("out/map.ppm", 2 * size, size)
-    == read_image("plain/map.ppm", 2 * size, size).moved(moved)
-  if options.contains("--masses") {
-    expect read_image("out/masses.ppm", 2 * size, size)
-      == read_image("plain/masses.ppm", 2 * size, size).moved(moved)
-  } else {
-    expect read_file_bytes("out/masses.ppm") is none
-  }
-
-  outcome.stdout.lines().map(line => Text(line))
-}
-
-test "--centre 60 moves the first 30 of 180 columns to the right-hand end" with scenarios {
-  with_tool(() => {
-    expect expect_centred("--seed 42 --land 0.35", 90, "60", "60 E", 30)[..5].join("\n") == """
-      Seed            42
-      Globe faces     0 N, 0 E
-      Map centre      60 E
-      Land requested  0.350000
-      Land reached    0.350010
-      """
-  })
-}
-
-test "the masses keep their numbers and positions, and masses.ppm moves with the map"
-    with scenarios {
-  with_tool(() => {
-    options = "--seed 42 --land 0.35 --lat 25 --lon -60 --masses 3"
-    lines = expect_centred(options, 128, "-135", "135 W", 160)
-    expect lines[1] == "Globe faces     25 N, 60 W" and lines[4] == "Land reached    0.350064"
-    expect lines.last_items(5).join("\n") == """
-      Land masses     57
-        1  #e6194b  0.107558  38.671875 N, 56.953125 W
-        2  #3cb44b  0.086740  65.390625 S, 110.390625 W
-        3  #ffe119  0.079115  7.734375 N, 175.078125 W
-      Other land      0.076651
-      """
-  })
-}
-
-// Other tests have the first two legends without --centre. The second has masses of equal shares.
-test "--centre goes with the other options, and turns neither the globe nor the order of ties"
-    with scenarios {
-  (options, size, centre, middle, moved, faces, reached) = each(
-    (
-      "--seed 6 --masses 2 --face 3",
-      64,
-      "-42.1875",
-      "42.1875 W",
-      113,
-      "15.46875 S, 43.59375 W",
-      "0.300061",
-    ),
-    ("--seed 201 --masses 20", 6, "90", "90 E", 3, "0 N, 0 E", "0.293162"),
-    ("--land 0.5", 1, "180", "180 W", 1, "0 N, 0 E", "0.500000"),
-    ("--lon 100", 8, "0", "0 E", 0, "0 N, 100 E", "0.299093"),
-  )
-  with_tool(() => {
-    lines = expect_centred(options, size, centre, middle, moved)
-    expect lines[1] == "Globe faces     {faces}" and lines[4] == "Land reached    {reached}"
-  })
-}
-
-// At size 6 the edges are 30° apart, and at size 7 they're 25.7142857…° apart.
-test "a centre inside a column goes to its nearer edge, and the legend gives that edge"
-    with scenarios {
-  (size, centre, middle, moved) = each(
-    (6, "14.9999994", "0 E", 0),
-    (6, "14.9999996", "30 E", 1),
-    (6, "-15.0000004", "0 E", 0),
-    (6, "-15.0000006", "30 W", 11),
-    (6, "170", "180 W", 6),
-    (6, "-180", "180 W", 6),
-    (7, "20", "25.714286 E", 1),
-    (7, "-60", "51.428571 W", 12),
-    (1, "-90", "0 E", 0),
-    (1, "90", "180 W", 1),
-  )
-  with_tool(() => {
-    _ = expect_centred("--land 0.5 --masses 9", size, centre, middle, moved)
-  })
-}
-
-// Reads a latitude or a longitude from the legend, such as "135 W".
-fn to_degrees(angle: Str) -> F64 {
-  [amount, side] = angle.words().list() else panic("an angle has two words")
-  (amount.to_float() else panic("a number")) * if side == "N" or side == "E" { 1.0 } else { -1.0 }
-}
-
-// Goes by the legend's "Map centre" alone, as someone with a printed map would.
-fn expect_legend_places_the_map(seed: u64, size: Int, centre: DegreesEast) {
-  make("out --seed {seed} --size {size} --lat 12 --lon -179 --masses 8 --centre {centre}")
-  lines = read_legend("out").lines().map(line => Text(line))
-  middle = to_degrees(lines[2].strip_prefix("Map centre      ") else panic("it's the third line"))
-  off = (middle - centre).abs()
-  expect min(off, 360.0 - off) <= 90.0 / F64(size) + 1e-6
-
-  flat = read_image("out/map.ppm", 2 * size, size)
-  round = read_image("out/globe.ppm", size, size)
-  for y in 0..size {
-    for x in 0..size {
-      (column, row) = map_pixel_under(x, y, size, 12.0, -179.0 - middle) else continue
-      expect round.at(x, y) == flat.at(column, row)
-    }
-  }
-
-  marked = read_image("out/masses.ppm", 2 * size, size)
-  for cell in flat.sketch().cells() {
-    is_sea = marked.at(cell.column, cell.row) == ppm.rgb(17, 54, 108)
-    expect is_sea != flat.is_land(cell.column, cell.row)
-  }
-
-  for line in lines {
-    [_, color, _, lat, north, lon, east] = line.words().list() else continue
-    from_middle = to_degrees("{lon} {east}") - middle
-    cell = marked.cell_at("{lat} {north} {from_middle} E")
-    shown = marked.at(cell.column.floor_mod(2 * size), cell.row)
-    expect "#{codec.hex([shown.red, shown.green, shown.blue])}" == color
-  }
-}
-
-test "at any centre, the globe and the masses are where the legend puts them on the map" (
-  seed: u64,
-  size: SmallSize,
-  centre: DegreesEast,
-) with scenarios {
-  with_tool(() => expect_legend_places_the_map(seed, size, centre))
-}
-
-// The last is the position of mass 3, which like every position is halfway between two edges.
-test "a centre between edges leaves the globe's coast on the map's" with scenarios {
-  centre = each(60.0, -1.0, 179.0, -43.59375)
-  with_tool(() => expect_legend_places_the_map(6, 64, centre))
 }

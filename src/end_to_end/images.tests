@@ -1,6 +1,7 @@
 // Helpers that read a saved picture, and measure it without the program's own geometry.
 import math { pi }
 import server/scenarios { read_file_bytes }
+import ../grid { Cell }
 import ../ppm { Color }
 import ../sketch { Sketch }
 import ../terrain { Terrain }
@@ -51,6 +52,18 @@ pub fn Image.sketch(self) -> Sketch {
   })
 
   Sketch { rows }
+}
+
+// Returns the map pixel that covers a position such as "15 N, 135 W".
+pub fn Image.cell_at(self, position: Str) -> Cell {
+  [lat, north, lon, east] = position.words().list() else panic("a position has four words")
+  from_pole = 90.0
+    - (lat.to_float() else panic("a number")) * if north == "N," { 1.0 } else { -1.0 }
+  around = 180.0 + (lon.to_float() else panic("a number")) * if east == "E" { 1.0 } else { -1.0 }
+  Cell {
+    column: (around / 360.0 * F64(@width)).floor().to_int() else panic("it's finite"),
+    row: (from_pole / 180.0 * F64(@height)).floor().to_int() else panic("it's finite"),
+  }
 }
 
 // Returns the column and row of the map that a globe pixel shows, or none if it shows space. These
