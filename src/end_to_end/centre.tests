@@ -3,7 +3,8 @@ import codec
 import server/scenarios { CommandResult, read_file_bytes, run_command }
 import ../main { DegreesEast, with_tool }
 import ../ppm
-import ./images { Image, map_pixel_under, read_image }
+import ./images { Image, expect_globe_to_show_the_map, read_image }
+import ./positions { listed_masses, to_degrees }
 import ./runs { SmallSize, make, read_legend }
 
 // Returns the image with its first `count` columns moved to its right-hand end.
@@ -104,41 +105,28 @@ test "a centre inside a column goes to its nearer edge, and the legend gives tha
   })
 }
 
-// Reads a latitude or a longitude from the legend, such as "135 W".
-fn to_degrees(angle: Str) -> F64 {
-  [amount, side] = angle.words().list() else panic("an angle has two words")
-  (amount.to_float() else panic("a number")) * if side == "N" or side == "E" { 1.0 } else { -1.0 }
-}
-
 // Goes by the legend's "Map centre" alone, as someone with a printed map would.
 fn expect_legend_places_the_map(seed: u64, size: Int, centre: DegreesEast) {
   make("out --seed {seed} --size {size} --lat 12 --lon -179 --masses 8 --centre {centre}")
-  lines = read_legend("out").lines().map(line => Text(line))
-  middle = to_degrees(lines[2].strip_prefix("Map centre      ") else panic("it's the third line"))
+  text = read_legend("out")
+  angle = text.lines()[2].strip_prefix("Map centre      ") else panic("it's the third line")
+  middle = to_degrees(angle, "E", "W")
   off = (middle - centre).abs()
   expect min(off, 360.0 - off) <= 90.0 / F64(size) + 1e-6
 
-  flat = read_image("out/map.ppm", 2 * size, size)
-  round = read_image("out/globe.ppm", size, size)
-  for y in 0..size {
-    for x in 0..size {
-      (column, row) = map_pixel_under(x, y, size, 12.0, -179.0 - middle) else continue
-      expect round.at(x, y) == flat.at(column, row)
-    }
-  }
+  expect_globe_to_show_the_map("out", size, 12.0, -179.0 - middle)
 
+  flat = read_image("out/map.ppm", 2 * size, size)
   marked = read_image("out/masses.ppm", 2 * size, size)
   for cell in flat.sketch().cells() {
     is_sea = marked.at(cell.column, cell.row) == ppm.rgb(17, 54, 108)
     expect is_sea != flat.is_land(cell.column, cell.row)
   }
 
-  for line in lines {
-    [_, color, _, lat, north, lon, east] = line.words().list() else continue
-    from_middle = to_degrees("{lon} {east}") - middle
-    cell = marked.cell_at("{lat} {north} {from_middle} E")
-    shown = marked.at(cell.column.floor_mod(2 * size), cell.row)
-    expect "#{codec.hex([shown.red, shown.green, shown.blue])}" == color
+  for mass in listed_masses(text) {
+    cell = marked.cell_at(mass.lat, mass.lon - middle)
+    shown = marked.at(cell.column, cell.row)
+    expect "#{codec.hex([shown.red, shown.green, shown.blue])}" == mass.color
   }
 }
 

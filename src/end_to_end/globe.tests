@@ -2,8 +2,7 @@
 import math { pi }
 import server/scenarios
 import ../main { DegreesEast, DegreesNorth, with_tool }
-import ../ppm
-import ./images { map_pixel_under, read_image }
+import ./images { expect_globe_to_show_the_map, map_pixel_under, read_image }
 import ./runs { SmallSize, make, read_legend }
 
 test "each globe pixel is black space, or the map pixel that covers its point" with scenarios {
@@ -18,16 +17,7 @@ test "each globe pixel is black space, or the map pixel that covers its point" w
   )
   with_tool(() => {
     make("out --land 0.5 --size {size} --lat {lat} --lon {lon}")
-    flat = read_image("out/map.ppm", 2 * size, size)
-    round = read_image("out/globe.ppm", size, size)
-    for y in 0..size {
-      for x in 0..size {
-        expect round.at(x, y) == match map_pixel_under(x, y, size, lat, lon) {
-          some((column, row)) => flat.at(column, row)
-          none => ppm.rgb(0, 0, 0)
-        }
-      }
-    }
+    expect_globe_to_show_the_map("out", size, lat, lon)
   })
 }
 

@@ -54,16 +54,11 @@ pub fn Image.sketch(self) -> Sketch {
   Sketch { rows }
 }
 
-// Returns the map pixel that covers a position such as "15 N, 135 W".
-pub fn Image.cell_at(self, position: Str) -> Cell {
-  [lat, north, lon, east] = position.words().list() else panic("a position has four words")
-  from_pole = 90.0
-    - (lat.to_float() else panic("a number")) * if north == "N," { 1.0 } else { -1.0 }
-  around = 180.0 + (lon.to_float() else panic("a number")) * if east == "E" { 1.0 } else { -1.0 }
-  Cell {
-    column: (around / 360.0 * F64(@width)).floor().to_int() else panic("it's finite"),
-    row: (from_pole / 180.0 * F64(@height)).floor().to_int() else panic("it's finite"),
-  }
+// Returns the map pixel at a latitude, and so many degrees east of the map's middle.
+pub fn Image.cell_at(self, lat: F64, lon: F64) -> Cell {
+  column = ((180.0 + lon) / 360.0 * F64(@width)).floor().to_int() else panic("it's finite")
+  row = ((90.0 - lat) / 180.0 * F64(@height)).floor().to_int() else panic("it's finite")
+  Cell { column: column.floor_mod(@width), row }
 }
 
 // Returns the column and row of the map that a globe pixel shows, or none if it shows space. These
@@ -81,4 +76,18 @@ pub fn map_pixel_under(x: Int, y: Int, size: Int, lat: F64, lon: F64) -> (Int, I
   column = ((east / pi + 1.0) * F64(size)).floor().to_int() else panic("it's finite")
   row = ((0.5 - north / pi) * F64(size)).floor().to_int() else panic("it's finite")
   (column.floor_mod(2 * size), row)
+}
+
+// The globe faces a latitude, and a place that's so many degrees east of the map's middle.
+pub fn expect_globe_to_show_the_map(folder: Str, size: Int, lat: F64, lon: F64) {
+  flat = read_image("{folder}/map.ppm", 2 * size, size)
+  round = read_image("{folder}/globe.ppm", size, size)
+  for y in 0..size {
+    for x in 0..size {
+      expect round.at(x, y) == match map_pixel_under(x, y, size, lat, lon) {
+        some((column, row)) => flat.at(column, row)
+        none => ppm.rgb(0, 0, 0)
+      }
+    }
+  }
 }

@@ -4,6 +4,7 @@ import server/scenarios { CommandResult, run_command }
 import ../main { with_tool }
 import ../survey { Share }
 import ./images { read_image }
+import ./positions { listed_masses, to_lat_and_lon }
 import ./runs { SmallSize, expect_same_files, read_legend }
 
 // Returns what --masses adds to the legend, after the blank line. The rest has to be as without it.
@@ -100,7 +101,9 @@ fn expect_masses_of_the_map(seed: u64, land: Share, size: Int, count: Int) {
     color = colors.get(index) else "a09c94"
     expect line[..14] == "{index + 1}".pad_start(3) + "  #{color}  "
 
-    position = flat.cell_at(line[24..])
+    (lat, lon) = to_lat_and_lon(line[24..])
+    expect -180.0 <= lon < 180.0
+    position = flat.cell_at(lat, lon)
     at = groups.find_where(group => group.has(position)) else panic("it's on a mass of its own")
     cells = groups.remove(at)
     expect position == sketch.middle_of(cells)
@@ -167,15 +170,11 @@ test "every mass can be faced, as if by the position in its line of the list" (
 ) with scenarios {
   planet = "--seed {seed} --size {size}"
   with_tool(() => {
-    list = list_of_masses("{planet} --masses 999")
-    for line in list.lines() {
-      [number, _, _, lat, north, lon, east] = line.words().list() else continue
-      (lat_sign, lon_sign) =
-        (if north == "S," { "-" } else { "" }, if east == "W" { "-" } else { "" })
-      options = planet + if seed % 2 == 0 { " --masses 2" } else { "" }
+    options = planet + if seed % 2 == 0 { " --masses 2" } else { "" }
+    for mass in listed_masses(list_of_masses("{planet} --masses 999")) {
       expect_same_files(
-        "{options} --face {number}",
-        "{options} --lat {lat_sign}{lat} --lon {lon_sign}{lon}",
+        "{options} --face {mass.number}",
+        "{options} --lat {mass.lat} --lon {mass.lon}",
       )
     }
   })
