@@ -76,7 +76,7 @@ pub fn Sketch.true_share(self, cells: [Cell]) -> F64 {
   share
 }
 
-// The slow model of a mass's position, in the ticket's words. The cells are in reading order.
+// The slow model of a mass's position, as NOTES.md defines it. The cells are in reading order.
 pub fn Sketch.middle_of(self, cells: [Cell]) -> Cell {
   var average = vec3(0.0, 0.0, 0.0)
   whole_area = @true_share(cells)

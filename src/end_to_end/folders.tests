@@ -1,7 +1,9 @@
 // Helpers that change a folder behind a run's back, and that pause a run to do so.
 import file_details
 import io
-import server/scenarios { main_host }
+import sim
+import system
+import server/scenarios { CommandResult, main_host, run_command }
 import ./runs { file_names }
 
 // Fills the folder with files that stand for a finished planet.
@@ -24,6 +26,29 @@ pub const operations_to_open = 5
 // Locking the folder takes three more: to open it again, to look at it, and to lock it.
 pub const operations_to_lock = operations_to_open + 3
 
+// By this file operation, a run into a new folder has begun to save its map.
+const operation_in_the_map = 30
+
+// Starts a run into a new folder, and pauses it for `meanwhile` as it saves its map.
+pub fn while_saving_the_map<T>(
+  folder: Str,
+  options: Str,
+  meanwhile: concurrent fn() -> T,
+) -> (CommandResult, T) {
+  (outcome, some(answer)) = sim.pause_at_file_operation(
+    operation_in_the_map,
+    1m,
+    () => run_command("{folder} {options}"),
+    _ => {
+      names = main_host().run_function(() => io.list_names(system.any_path(folder)))
+      expect names.any(name => name.starts_with(".map.ppm."))
+      meanwhile()
+    },
+  ) else panic("a run has more operations than that")
+
+  (outcome, answer)
+}
+
 // Calls `attempt` with the number of each file operation of a run after the first few, until it
 // returns false for one that the run doesn't reach. The folders a, b and old go between calls.
 pub fn at_each_operation(skipped: Int, attempt: fn(Int) -> Bool) {
@@ -33,5 +58,5 @@ pub fn at_each_operation(skipped: Int, attempt: fn(Int) -> Bool) {
     main_host().run_function(() => for name in ["a", "b", "old"] { io.remove_tree("./{name}") })
   }
 
-  expect operation > 30  // So the run did get as far as saving.
+  expect operation > operation_in_the_map  // So the run did get as far as saving.
 }

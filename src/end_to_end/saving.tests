@@ -4,7 +4,9 @@ import sim
 import system
 import server/scenarios { CommandResult, main_host, read_file, read_file_bytes, run_command }
 import ../main { with_tool }
-import ./folders { at_each_operation, move, operations_to_open, point_link, write_planet }
+import ./folders {
+  at_each_operation, move, operations_to_open, point_link, while_saving_the_map, write_planet,
+}
 import ./runs { file_names, files_in, make }
 
 test "a folder that can't be made is reported" with scenarios {
@@ -102,17 +104,10 @@ test "a run whose folder is moved aside finishes there, and leaves the next run'
   with_tool(() => {
     make("first --seed 1 --size 3")
     make("second --seed 2 --size 4")
-
-    // By then, it has begun to save the map.
-    (outcome, _) = sim.pause_at_file_operation(
-      30,
-      1m,
-      () => run_command("w --size 3"),
-      _ => {
-        move("w", "old")
-        make("w --seed 2 --size 4")
-      },
-    )
+    (outcome, _) = while_saving_the_map("w", "--size 3", () => {
+      move("w", "old")
+      make("w --seed 2 --size 4")
+    })
 
     expect files_in("w") == files_in("second")
     expect outcome.exit_code == 0 and files_in("old") == files_in("first")

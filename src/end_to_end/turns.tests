@@ -2,7 +2,7 @@
 import sim
 import server/scenarios { CommandResult, check_concurrent, run_command }
 import ../main { with_tool }
-import ./folders { at_each_operation, move, operations_to_lock, write_planet }
+import ./folders { at_each_operation, operations_to_lock, while_saving_the_map, write_planet }
 import ./runs { file_names, files_in, make }
 
 test "two runs into one folder act as if one ran after the other" with scenarios {
@@ -14,12 +14,9 @@ test "two runs into one folder act as if one ran after the other" with scenarios
 test "runs into different folders don't wait for each other" with scenarios {
   other = each("a/v", "a", "a/w/inner")
   with_tool(() => {
-    (outcome, code) = sim.pause_at_file_operation(
-      30,
-      1m,
-      () => run_command("a/w --size 2"),
-      _ => scenarios.start_command("{other} --size 2").wait_for_exit(1s) else -1,
-    )
+    (outcome, code) = while_saving_the_map("a/w", "--size 2", () => {
+      scenarios.start_command("{other} --size 2").wait_for_exit(1s) else -1
+    })
 
     expect outcome.exit_code == 0 and code == 0
   })
@@ -30,37 +27,23 @@ fn gave_way(folder: Str) -> CommandResult {
   CommandResult { exit_code: 1, stderr: "planet: {folder}: {reason}\n" }
 }
 
-test "a --face run into a missing folder leaves alone a planet that has come there since"
-    with scenarios {
-  name = each(file_names)
-  with_tool(() => {
-    scenarios.write_file("b/{name}", "finished")
-    finished = files_in("b")
-
-    // Its first operation finds that the folder is missing.
-    (outcome, _) = sim.pause_at_file_operation(
-      2,
-      1m,
-      () => run_command("w --size 2 --face 1"),
-      _ => move("b", "w"),
-    )
-
-    expect outcome == gave_way("w") and files_in("w") == finished
-  })
+// `save_in` fills the folder after a --face run has found it missing, which is its first operation.
+fn expect_face_run_to_give_way(save_in: concurrent fn(Str)) {
+  save_in("wanted")
+  (outcome, _) =
+    sim.pause_at_file_operation(2, 1m, () => run_command("w --size 2 --face 1"), _ => save_in("w"))
+  expect outcome == gave_way("w") and files_in("w") == files_in("wanted")
 }
 
 test "a --face run into a missing folder gives way to a later run that has saved there"
     with scenarios {
-  with_tool(() => {
-    make("wanted --seed 2 --size 3")
-    (outcome, _) = sim.pause_at_file_operation(
-      2,
-      1m,
-      () => run_command("w --size 2 --face 1"),
-      _ => make("w --seed 2 --size 3"),
-    )
+  with_tool(() => expect_face_run_to_give_way(folder => make("{folder} --seed 2 --size 3")))
+}
 
-    expect outcome == gave_way("w") and files_in("w") == files_in("wanted")
+test "a --face run into a missing folder gives way to any one of a planet's files" with scenarios {
+  name = each(file_names)
+  with_tool(() => {
+    expect_face_run_to_give_way(folder => scenarios.write_file("{folder}/{name}", "finished"))
   })
 }
 
@@ -109,12 +92,8 @@ test "a run that has been waiting goes before one that starts just after the fol
   with_tool(() => {
     make("wanted --seed 3 --size 3")
     waited = each(500ms, 3s, 8s, 12s)
-    (_, some(second)) = sim.pause_at_file_operation(
-      30,
-      1m,
-      () => run_command("w --size 2"),
-      _ => start_for("w --seed 2 --size 2", waited),
-    ) else panic("a run has more operations than that")
+    (_, second) =
+      while_saving_the_map("w", "--size 2", () => start_for("w --seed 2 --size 2", waited))
 
     scenarios.wait(2ms)
     make("w --seed 3 --size 3")
