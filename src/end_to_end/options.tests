@@ -3,7 +3,7 @@ import server/scenarios { CommandResult, read_file_bytes, run_command }
 import ../main { with_tool }
 import ./runs { expect_same_files, files_in, make, read_legend }
 
-// The default size is too slow for these tests, so test/run.sh checks it.
+// The default size is too slow for these tests, so test/options.sh checks it.
 test "the defaults are seed 1, with 0.3 land, seen from 0 N, 0 E" with scenarios {
   with_tool(() => {
     expect run_command("out --size 1").stdout.lines()[..3].join("\n") == """

@@ -1,5 +1,5 @@
 #!/bin/sh
-# Runs the built program, $PROGRAM, at a size for printing. It starts in an empty folder.
+# Runs the built program, $PROGRAM, at sizes for printing. It starts in an empty folder.
 set -eu
 
 "$PROGRAM" worlds/large --seed 42 --land 0.35 --size 2000 --lat 25 --lon -60 > printed
@@ -44,35 +44,3 @@ test "$(cksum < ../centred/masses.ppm)" = "2044564932 24000017"
 test "$(LC_ALL=C tr -dc '\372' < speck/map.ppm | wc -c)" -gt 0
 "$PROGRAM" pond --land 0.999984 --size 1000 > /dev/null
 test "$(LC_ALL=C tr -dc '\310' < pond/map.ppm | wc -c)" -gt 0
-
-# The defaults are the ones in README.md.
-"$PROGRAM" plain > /dev/null
-"$PROGRAM" spelled --seed 1 --land 0.3 --size 512 --lat 0 --lon 0 > /dev/null
-diff -r plain spelled
-test "$(head -n 4 plain/legend.txt)" = "Seed            1
-Globe faces     0 N, 0 E
-Land requested  0.300000
-Land reached    0.299995"
-
-# The files don't depend on how many cores share the work.
-if command -v taskset > /dev/null; then
-  first_core=$(taskset -cp $$ | sed 's/.*: *//; s/[-,].*//')
-  taskset -c "$first_core" "$PROGRAM" one_core > /dev/null
-  diff -r plain one_core
-  "$PROGRAM" listed --size 200 --masses 999 --face 2 > /dev/null
-  taskset -c "$first_core" "$PROGRAM" one_core --size 200 --masses 999 --face 2 > /dev/null
-  diff -r listed one_core
-fi
-
-code=0
-"$PROGRAM" refused --land 30 2> error || code=$?
-test "$code" -eq 2
-grep -qF -- "--land: has to be from 0 to 1" error
-test ! -e refused
-
-code=0
-"$PROGRAM" refused/deeper --seed 201 --size 6 --face 12 > printed 2> error || code=$?
-test "$code" -eq 2
-grep -qF "has 11 land masses" error
-test ! -s printed
-test ! -e refused
