@@ -3,67 +3,18 @@ import io
 import system
 import ./frame { Frame }
 import ./globe { View }
-import ./grid { Grid, ImageSize }
+import ./grid { Grid }
 import ./legend
 import ./map
 import ./masses { Masses }
-import ./millionths
+import ./options { Options, to_share }
 import ./output { Output, SavedByAnother }
 import ./planet { Planet }
 import ./ppm { Color }
 import ./sphere { Longitude, Position }
 import ./strips { Strips }
-import ./survey { Share }
-
-pub type Fraction = F64 where 0.0 <= it <= 1.0, "has to be from 0 to 1"
-pub type DegreesNorth = F64 where -90.0 <= it <= 90.0, "has to be from -90 to 90"
-pub type DegreesEast = F64 where -180.0 <= it <= 180.0, "has to be from -180 to 180"
-
-// A whole number of 1 or more, however large.
-data Count { value: Int } where value >= 1
-
-Count is Shown, FromText {
-  misfit = "has to be a whole number of 1 or more"
-
-  fn text(self) -> Text { "{@value}" }
-
-  fn read(text: Str) -> Count? {
-    digits = text.trim_prefix("+")
-    if digits.is_empty() or not digits.bytes.all(byte => byte.is_digit()) { return none }
-
-    // No planet has as many masses as the largest Int, so any larger number means the same.
-    value = digits.to_int() else Int.max_value()
-    if value >= 1 { Count { value } } else { none }
-  }
-}
-
-// Makes a planet, and saves map.ppm, globe.ppm and legend.txt in FOLDER. It prints the legend too.
-data Options {
-  folder: cli.File,
-  seed: u64 = 1,          // which planet to make
-  land: Fraction = 0.3,   // the share of the surface that's land, from 0 to 1
-  size: ImageSize = 512,  // the images' height in pixels. The map is twice as wide
-  lat: DegreesNorth?,     // the latitude that the globe faces. South is negative (0 by default)
-  lon: DegreesEast?,      // the longitude that the globe faces. West is negative (0 by default)
-  centre: DegreesEast?,   // the longitude in the map's middle, to the nearest column (0 by default)
-  masses: Count?,         // list this many of the largest land masses, and save masses.ppm
-  face: Count?,           // turn the globe to this land mass, in place of --lat and --lon
-} where face is none or (lat is none and lon is none), "--face can't be given with --lat or --lon"
-
-Options is cli.Cli {
-  folder as "FOLDER",
-  land as "--land FRACTION",
-  size as "--size PIXELS",
-  lat as "--lat DEGREES",
-  lon as "--lon DEGREES",
-  centre as "--centre DEGREES",
-  masses as "--masses COUNT",
-  face as "--face NUMBER"
-}
 
 data NoSuchMass { mass_count: Int }
-
-fn to_share(fraction: Fraction) -> Share { millionths.nearest(fraction) }
 
 // Holds only one row at a time, so a large image needs little memory.
 fn save_image(

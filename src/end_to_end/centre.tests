@@ -1,7 +1,8 @@
 // What --centre moves, and what it leaves as it was.
 import codec
 import server/scenarios { CommandResult, read_file_bytes, run_command }
-import ../main { DegreesEast, with_tool }
+import ../main { with_tool }
+import ../options { DegreesEast }
 import ../ppm
 import ./images { Image, expect_globe_to_show_the_map, read_image }
 import ./positions { listed_masses, to_degrees }

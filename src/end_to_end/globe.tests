@@ -1,7 +1,8 @@
 // The saved globe shows what the saved map does, from any view.
 import math { pi }
 import server/scenarios
-import ../main { DegreesEast, DegreesNorth, with_tool }
+import ../main { with_tool }
+import ../options { DegreesEast, DegreesNorth }
 import ./images { expect_globe_to_show_the_map, map_pixel_under, read_image }
 import ./runs { SmallSize, make, read_legend }
 

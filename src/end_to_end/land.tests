@@ -1,6 +1,7 @@
 // How much of the saved map is land, and how its ground goes with the seed.
 import server/scenarios
-import ../main { Fraction, with_tool }
+import ../main { with_tool }
+import ../options { Fraction }
 import ./images { read_image }
 import ./runs { SmallSize, make, read_legend }
 
