@@ -8,7 +8,7 @@ import ./legend
 import ./map
 import ./masses { Masses }
 import ./options { Options, to_share }
-import ./output { Output, SavedByAnother }
+import ./output { Output, PlanetFile, Reservation, SavedByAnother }
 import ./planet { Planet }
 import ./ppm { Color }
 import ./sphere { Longitude, Position }
@@ -19,21 +19,21 @@ data NoSuchMass { mass_count: Int }
 // Holds only one row at a time, so a large image needs little memory.
 fn save_image(
   folder: Output,
-  name: Str,
+  file: PlanetFile,
   width: Int,
   height: Int,
   draw_row: fn(Int) -> List<Color>,
 ) {
-  folder.save(name, add => {
+  folder.save(file, add => {
     add(ppm.header(width, height))
     for row in 0..height { add(ppm.encode_row(draw_row(row))) }
   })
 }
 
 // Saves a flat picture of the whole planet, from rows that begin at 180° west.
-fn save_map(folder: Output, name: Str, frame: Frame, draw_row: fn(Int) -> List<Color>) {
+fn save_map(folder: Output, file: PlanetFile, frame: Frame, draw_row: fn(Int) -> List<Color>) {
   grid = frame.grid
-  save_image(folder, name, grid.columns(), grid.rows, row => frame.arrange(draw_row(row)))
+  save_image(folder, file, grid.columns(), grid.rows, row => frame.arrange(draw_row(row)))
 }
 
 // Files are changed only through an open folder, since another folder could take its name.
@@ -110,10 +110,8 @@ fn run(options: Options) {
     }
   }
 
-  // The folder is taken before the long work, so that later runs wait. But --face may yet turn out
-  // to be a wrong option, which mustn't leave a folder behind.
-  path = options.folder.path()
-  held: Output? = if options.face is none { Output.open(path) } else { Output.open_if_there(path) }
+  // Whether the planet has the mass that --face names isn't known until the long work is done.
+  reservation = Reservation(options.folder.path(), may_be_refused: options.face is not none)
 
   grid = Grid { rows: options.size }
   land = to_share(options.land)
@@ -130,21 +128,20 @@ fn run(options: Options) {
 
   frame = Frame.around(sphere.longitude_from_degrees(options.centre else 0.0), grid)
 
-  folder = held else Output.open_late(path)
-  folder.clear_for_map()
-  save_map(folder, "map.ppm", frame, row => map.draw_row(planet, row))
+  folder = reservation.begin_saving()
+  save_map(folder, :map, frame, row => map.draw_row(planet, row))
 
   view = View.new(facing, options.size)
-  save_image(folder, "globe.ppm", view.size, view.size, y => globe.draw_row(planet, view, y))
+  save_image(folder, :globe, view.size, view.size, y => globe.draw_row(planet, view, y))
 
   centre: Longitude? = if options.centre is none { none } else { frame.middle() }
   var text = legend.write(options.seed, land, planet, facing, centre)
   if options.masses is some(count) and found is some(land_masses) {
-    save_map(folder, "masses.ppm", frame, row => land_masses.draw_row(count.value, row))
+    save_map(folder, :masses, frame, row => land_masses.draw_row(count.value, row))
     text.add(legend.write_masses(land_masses, count.value))
   }
 
-  folder.save("legend.txt", add => add(text))
+  folder.save(:legend, add => add(text))
   io.write_stdout(text)
 }
 
