@@ -46,6 +46,9 @@ pub type Masses { regions: Regions, surface: Int, pub readonly all: List<Mass> }
     }
   }
 
+// The masses, of which the first `count` are to be listed and drawn in color.
+pub data Listing { masses: Masses, count: Int }
+
 // The mass has its region's area and share, and its position is in that region.
 spec fn is_measured(mass: Mass, regions: Regions) -> Bool {
   grid = regions.strips.grid

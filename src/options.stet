@@ -2,6 +2,7 @@
 import cli
 import ./grid { ImageSize }
 import ./millionths
+import ./sphere { Longitude, Position }
 import ./survey { Share }
 
 pub type Fraction = F64 where 0.0 <= it <= 1.0, "has to be from 0 to 1"
@@ -48,6 +49,14 @@ pub Options is cli.Cli {
   centre as "--centre DEGREES",
   masses as "--masses COUNT",
   face as "--face NUMBER"
+}
+
+pub fn Options.read() -> Options { cli.read<Options>("planet") }
+
+pub fn Options.lat_and_lon(self) -> Position { Position.from_degrees(@lat else 0.0, @lon else 0.0) }
+
+pub fn Options.centre_longitude(self) -> Longitude {
+  sphere.longitude_from_degrees(@centre else 0.0)
 }
 
 pub fn to_share(fraction: Fraction) -> Share { millionths.nearest(fraction) }

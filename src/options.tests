@@ -1,5 +1,3 @@
-import ./sphere { Position }
-
 // As a float, some of these are a little under their exact value, as 0.000249 is.
 test "every fraction of six places is kept as it is" {
   for share in 0..=1_000_000 { expect to_share(F64(share) / 1e6) == share }
