@@ -1,12 +1,12 @@
 // The text that goes with the pictures: how much land there is, and what the colors mean.
 import ./masses { Masses }
+import ./millionths { Millionths }
 import ./planet { Planet }
 import ./ppm { Color }
+import ./shares { Share }
 import ./sphere { Longitude, Position }
-import ./survey { Share }
 import ./terrain { Terrain }
 
-type Millionths = Decimal(6)
 type Degrees = Decimal(12)
 
 pub fn write(

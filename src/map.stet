@@ -4,7 +4,8 @@ import ./grid { Cell, Grid }
 import ./planet { Planet, more_land_keeps_each_cell, same_area_as_land }
 import ./ppm { Color }
 import ./relief { Relief, height_count }
-import ./survey { Share, area_reaching, gap }
+import ./shares { Share, share_error }
+import ./survey { area_reaching }
 
 pub fn pixel(planet: Planet, cell: Cell) -> Color {
   require planet.grid.has(cell)
@@ -40,7 +41,7 @@ pub proof fn map_shows_the_planets_land(planet: Planet) {
 
 // The planet's land fraction is the share of the map that's land, to the nearest millionth.
 pub proof fn map_has_the_reported_land(planet: Planet) {
-  claim 2 * gap(planet.grid, land_shown(planet), planet.land) <= planet.grid.total_area()
+  claim 2 * share_error(planet.grid, land_shown(planet), planet.land) <= planet.grid.total_area()
 
   map_shows_the_planets_land(planet)
 }
@@ -49,8 +50,8 @@ pub proof fn map_has_the_reported_land(planet: Planet) {
 pub proof fn map_has_the_nearest_land(seed: u64, request: Share, grid: Grid, level: Int) {
   require 0 <= level <= height_count
   claim if Planet.new(seed, request, grid) returns planet {
-    gap(grid, land_shown(planet), request)
-      <= gap(grid, area_reaching(Relief.new(seed), grid, level), request)
+    share_error(grid, land_shown(planet), request)
+      <= share_error(grid, area_reaching(Relief.new(seed), grid, level), request)
   }
 
   if Planet.new(seed, request, grid) returns planet { map_shows_the_planets_land(planet) }

@@ -9,9 +9,9 @@ import ./middle { Centres }
 import ./planet { Planet, same_area_as_land }
 import ./ppm { Color, rgb }
 import ./regions { Label, Regions }
+import ./shares { Share, share_error, share_of }
 import ./sphere { Position }
 import ./strips { Strip, Strips, are_in_order, area_of, cover }
-import ./survey { Share, gap, share_of }
 import ./walks { can_walk }
 
 // These are for the first masses that are listed.
@@ -53,7 +53,7 @@ pub data Listing { masses: Masses, count: Int }
 spec fn is_measured(mass: Mass, regions: Regions) -> Bool {
   grid = regions.strips.grid
   mass.area == grid.area_where(cell => regions.label_at(cell) == mass.label)
-    and 2 * gap(grid, mass.area, mass.share) <= grid.total_area()
+    and 2 * share_error(grid, mass.area, mass.share) <= grid.total_area()
     and regions.label_at(grid.cell_at(mass.position)) == mass.label
 }
 
@@ -92,8 +92,11 @@ pub fn Masses.listed(self, count: Int) -> [Mass] { @all[..min(count, @all.size)]
 // Returns the share of all the masses after the first `count`, which is rounded just once.
 pub fn Masses.share_after(self, count: Int) -> Share {
   require count >= 0
-  claim 2 * gap(@regions.strips.grid, @all[min(count, @all.size)..].sum(mass => mass.area), result)
-    <= @surface
+  claim 2 * share_error(
+    @regions.strips.grid,
+    @all[min(count, @all.size)..].sum(mass => mass.area),
+    result,
+  ) <= @surface
 
   share_of(@all[@listed(count).size..].sum(mass => mass.area), @surface)
 }

@@ -1,6 +1,6 @@
-// Rounding for the numbers that a user types.
+// Numbers of six decimal places, as a user types them and the legend prints them.
 
-type Millionths = Decimal(6)
+pub type Millionths = Decimal(6)
 
 // Returns the nearest count of millionths, with a half going away from 0. It goes by the number's
 // decimal digits, since the float for a half, such as 0.2559085, may be just under it.

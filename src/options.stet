@@ -2,8 +2,8 @@
 import cli
 import ./grid { ImageSize }
 import ./millionths
+import ./shares { Share }
 import ./sphere { Longitude, Position }
-import ./survey { Share }
 
 pub type Fraction = F64 where 0.0 <= it <= 1.0, "has to be from 0 to 1"
 pub type DegreesNorth = F64 where -90.0 <= it <= 90.0, "has to be from -90 to 90"

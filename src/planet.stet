@@ -1,8 +1,9 @@
 // A planet, and the one function that says what's at each position on it.
 import ./grid { Cell, Grid }
 import ./relief { Height, Relief, height_count }
+import ./shares { Share, fine_per_millionth, share_error, to_fine }
 import ./sphere { Position }
-import ./survey { Share, Survey, area_reaching, gap, known_height, miss, reaches }
+import ./survey { Survey, area_reaching, fine_share_error, known_height, reaches }
 import ./terrain { Terrain }
 
 pub type Planet {
@@ -18,7 +19,8 @@ pub type Planet {
   }
 
   // `land` is the share of the surface that's at or above the sea level, to the nearest millionth.
-  claim 2 * gap(@grid, area_reaching(@relief, @grid, @sea_level), @land) <= @grid.total_area()
+  claim 2 * share_error(@grid, area_reaching(@relief, @grid, @sea_level), @land)
+    <= @grid.total_area()
 
 pub spec fn Planet.is_land(self, cell: Cell) -> Bool { reaches(@relief, @grid, cell, @sea_level) }
 
@@ -40,25 +42,26 @@ pub fn Planet.new(seed: u64, land: Share, grid: Grid) -> Planet {
 
   // No sea level comes nearer to the request.
   claim every level in 0..=height_count {
-    gap(grid, result.land_area(), land)
-      <= gap(grid, area_reaching(result.relief, grid, level), land)
+    share_error(grid, result.land_area(), land)
+      <= share_error(grid, area_reaching(result.relief, grid, level), land)
   }
 
   // Every higher one is further from it, so a tie goes to the one with less land.
   claim every level in result.sea_level + 1..=height_count {
-    gap(grid, result.land_area(), land) < gap(grid, area_reaching(result.relief, grid, level), land)
+    share_error(grid, result.land_area(), land)
+      < share_error(grid, area_reaching(result.relief, grid, level), land)
   }
 
   // This lets a proof compare two requests on the same survey.
-  claim result.sea_level == Survey.of(Relief.new(seed), grid).level_for(100 * land)
+  claim result.sea_level == Survey.of(Relief.new(seed), grid).level_for(to_fine(land))
 
   relief = Relief.new(seed)
   survey = Survey.of(relief, grid)
   floors = Terrain.all.map(terrain => survey.level_for(terrain.share_from_top(land)))
-  sea_level = survey.level_for(100 * land)
+  sea_level = survey.level_for(to_fine(land))
   prove every level in 0..=height_count {
-    miss(survey.areas, level, 100 * land)
-      == 100 * gap(grid, area_reaching(relief, grid, level), land)
+    fine_share_error(survey.areas, level, to_fine(land))
+      == fine_per_millionth * share_error(grid, area_reaching(relief, grid, level), land)
   }
 
   Planet { grid, land: survey.share_above(sea_level), relief, sea_level, floors }
@@ -79,7 +82,7 @@ pub proof fn more_land_keeps_each_cell(
   }
 
   if Survey.of(Relief.new(seed), grid) returns found {
-    survey.more_land_never_raises_the_sea(found, 100 * less, 100 * more)
+    survey.more_land_never_raises_the_sea(found, to_fine(less), to_fine(more))
   }
 }
 

@@ -1,6 +1,6 @@
 import ./map
+import ./shares { Share }
 import ./sketch { Sketch, SketchSize, Tenths }
-import ./survey { Share }
 
 test "a strip runs from coast to coast, or to the date line" {
   expect Sketch { rows: ["##.#.#", "......", "######"] }.strips().all == [

@@ -2,16 +2,7 @@
 import parallel
 import ./grid { Cell, Grid, same_cells_same_area }
 import ./relief { Height, Relief, height_count }
-
-// A share of the planet's surface is in millionths.
-pub const whole = 1_000_000
-
-pub type Share = Int where 0 <= it <= whole
-
-// This is in hundredths of a millionth, so a percentage of a Share needs no rounding.
-pub const fine_whole = 100 * whole
-
-pub type FineShare = Int where 0 <= it <= fine_whole
+import ./shares { FineShare, Share, fine_per_millionth, fine_whole, share_of, to_fine }
 
 // The index is a height.
 pub data Survey { areas: List<Size> }
@@ -96,13 +87,9 @@ pub fn Survey.of(relief: Relief, grid: Grid) -> Survey {
   Survey { areas }
 }
 
-// How far an area is from a share of the grid's whole surface, times a million.
-pub spec fn gap(grid: Grid, area: Int, share: Int) -> Int {
-  (area * whole - grid.total_area() * share).abs()
-}
-
-// How far the area at or above a level is from a fine share of the total, times `fine_whole`.
-pub spec fn miss(areas: [Size], level: Int, share: Int) -> Int {
+// Like `share_error`, but for a FineShare, and of the area that a survey has at or above a level.
+// It's an area times `fine_whole`.
+pub spec fn fine_share_error(areas: [Size], level: Int, share: Int) -> Int {
   require 0 <= level <= areas.size
 
   (areas[level..].sum() * fine_whole - areas.sum() * share).abs()
@@ -111,11 +98,13 @@ pub spec fn miss(areas: [Size], level: Int, share: Int) -> Int {
 // Returns the level at which the ground that's at least that high comes nearest to the share.
 pub fn Survey.level_for(self, share: FineShare) -> Size {
   claim result <= @areas.size
-  claim every level in 0..=@areas.size { miss(@areas, result, share) <= miss(@areas, level, share) }
+  claim every level in 0..=@areas.size {
+    fine_share_error(@areas, result, share) <= fine_share_error(@areas, level, share)
+  }
 
   // Of two levels that come equally near, it's the higher one, which leaves less land.
   claim every level in result + 1..=@areas.size {
-    miss(@areas, result, share) < miss(@areas, level, share)
+    fine_share_error(@areas, result, share) < fine_share_error(@areas, level, share)
   }
 
   // An ocean world has no stray island, and a dry world has no stray lake.
@@ -123,20 +112,24 @@ pub fn Survey.level_for(self, share: FineShare) -> Size {
   claim if share == fine_whole { @areas[..result].sum() == 0 }
 
   wanted = i128(@areas.sum()) * share
-  var best = @areas.size, best_miss = wanted, area_above = 0
+  var best = @areas.size, best_error = wanted, area_above = 0
   for level in reverse 0..@areas.size {
     invariant area_above == @areas[level..].sum()
-    invariant 0 <= best <= @areas.size and best_miss == miss(@areas, best, share)
-    invariant every tried in level..=@areas.size { best_miss <= miss(@areas, tried, share) }
+    invariant 0 <= best <= @areas.size and best_error == fine_share_error(@areas, best, share)
+    invariant every tried in level..=@areas.size {
+      best_error <= fine_share_error(@areas, tried, share)
+    }
 
     // Only a strictly nearer level replaces the best, so a tie stays with the higher one.
-    invariant every tried in best + 1..=@areas.size { best_miss < miss(@areas, tried, share) }
+    invariant every tried in best + 1..=@areas.size {
+      best_error < fine_share_error(@areas, tried, share)
+    }
 
     area_above += @areas[level]
-    level_miss = (i128(area_above) * fine_whole - wanted).abs()
-    if level_miss < best_miss {
+    level_error = (i128(area_above) * fine_whole - wanted).abs()
+    if level_error < best_error {
       best = level
-      best_miss = level_miss
+      best_error = level_error
     }
   }
 
@@ -152,22 +145,15 @@ pub proof fn more_land_never_raises_the_sea(survey: Survey, less: FineShare, mor
   if low < high {
     // Then the smaller share would be nearer to the larger of the two levels' areas, and the larger
     // share at least as near to the smaller one, which can't both be so.
-    prove miss(survey.areas, low, less) < miss(survey.areas, high, less)
-    prove miss(survey.areas, high, more) <= miss(survey.areas, low, more)
+    prove fine_share_error(survey.areas, low, less) < fine_share_error(survey.areas, high, less)
+    prove fine_share_error(survey.areas, high, more) <= fine_share_error(survey.areas, low, more)
   }
 }
 
 // Returns the share of the surface that's at or above the level, to the nearest millionth.
 pub fn Survey.share_above(self, level: Size) -> Share {
   require level <= @areas.size
-  claim 2 * miss(@areas, level, 100 * result) <= 100 * @areas.sum()
+  claim 2 * fine_share_error(@areas, level, to_fine(result)) <= fine_per_millionth * @areas.sum()
 
   share_of(@areas[level..].sum(), @areas.sum())
-}
-
-// Returns an area's share of the whole surface, to the nearest millionth.
-pub fn share_of(area: Int, surface: Int) -> Share {
-  claim if surface > 0 { 2 * (area * whole - surface * result).abs() <= surface }
-
-  area.mul_div(whole, surface, :half_up) else panic("a planet has some area")
 }

@@ -1,3 +1,4 @@
+import ./shares { whole }
 import ./sphere { degree }
 
 test "the level is the nearest one, whether that gives too much or too little" {

@@ -1,8 +1,6 @@
 // The bands of height that the pictures tell apart by color.
 import ./ppm { Color, rgb }
-import ./survey { FineShare, Share, fine_whole, whole }
-
-type Percent = Int where 0 <= it <= 100
+import ./shares { FineShare, Percent, Share, fine_whole, percent_of, to_fine, whole }
 
 // From highest to lowest. `reach` is how much of the land, or of the sea, is in this band or a
 // higher one. Going by shares gives a planet both beaches and peaks, however much land it has.
@@ -31,7 +29,7 @@ claim every terrain: Terrain {
 
 // Returns the share of the whole surface that should be in this band or a higher one.
 pub fn Terrain.share_from_top(self, land: Share) -> FineShare {
-  if @is_land { land * @reach } else { 100 * land + (whole - land) * @reach }
+  if @is_land { percent_of(land, @reach) } else { to_fine(land) + percent_of(whole - land, @reach) }
 }
 
 expect Terrain.beach.share_from_top(300_000) == 30_000_000

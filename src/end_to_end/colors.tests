@@ -5,7 +5,7 @@ import server/scenarios
 import ../grid { Cell, Grid }
 import ../main { with_tool }
 import ../relief { Relief }
-import ../survey { Share, whole }
+import ../shares { Share, whole }
 import ./images { read_image }
 import ./runs { SmallSize, make, read_legend }
 

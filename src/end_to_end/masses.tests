@@ -2,7 +2,7 @@
 import codec
 import server/scenarios { CommandResult, run_command }
 import ../main { with_tool }
-import ../survey { Share }
+import ../shares { Share }
 import ./images { read_image }
 import ./positions { listed_masses, to_lat_and_lon }
 import ./runs { SmallSize, expect_same_files, read_legend }
