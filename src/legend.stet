@@ -17,7 +17,7 @@ pub fn write(
   centre: Longitude?,
 ) -> Text {
   // It reports the land that the planet has, and not what was asked for.
-  claim result.contains("\nLand reached    {Millionths.units(planet.land)}\n")
+  claim result.contains("\nLand reached    {Millionths.units(planet.land_reached)}\n")
 
   var text = """
     Seed            {seed}
@@ -28,7 +28,7 @@ pub fn write(
 
   text.add("""
     Land requested  {Millionths.units(requested)}
-    Land reached    {Millionths.units(planet.land)}
+    Land reached    {Millionths.units(planet.land_reached)}
 
     Colors, from highest to lowest:
 

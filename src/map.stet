@@ -41,20 +41,21 @@ pub proof fn map_shows_the_planets_land(planet: Planet) {
 
 // The planet's land fraction is the share of the map that's land, to the nearest millionth.
 pub proof fn map_has_the_reported_land(planet: Planet) {
-  claim 2 * share_error(planet.grid, land_shown(planet), planet.land) <= planet.grid.total_area()
+  claim 2 * share_error(planet.grid, land_shown(planet), planet.land_reached)
+    <= planet.grid.total_area()
 
   map_shows_the_planets_land(planet)
 }
 
 // No sea level would bring the map's land nearer to the request.
-pub proof fn map_has_the_nearest_land(seed: u64, request: Share, grid: Grid, level: Int) {
+pub proof fn map_has_the_nearest_land(seed: u64, requested: Share, grid: Grid, level: Int) {
   require 0 <= level <= height_count
-  claim if Planet.new(seed, request, grid) returns planet {
-    share_error(grid, land_shown(planet), request)
-      <= share_error(grid, area_reaching(Relief.new(seed), grid, level), request)
+  claim if Planet.new(seed, requested, grid) returns planet {
+    share_error(grid, land_shown(planet), requested)
+      <= share_error(grid, area_reaching(Relief.new(seed), grid, level), requested)
   }
 
-  if Planet.new(seed, request, grid) returns planet { map_shows_the_planets_land(planet) }
+  if Planet.new(seed, requested, grid) returns planet { map_shows_the_planets_land(planet) }
 }
 
 pub proof fn more_land_never_floods_a_pixel(

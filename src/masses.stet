@@ -57,13 +57,13 @@ spec fn is_measured(mass: Mass, regions: Regions) -> Bool {
     and regions.label_at(grid.cell_at(mass.position)) == mass.label
 }
 
-pub fn Masses.of(take land: Strips) -> Masses {
-  claim identical(result.regions.strips, old land)
+pub fn Masses.of(take strips: Strips) -> Masses {
+  claim identical(result.regions.strips, old strips)
 
-  grid = land.grid
+  grid = strips.grid
   surface = grid.surface_area()
   centres = Centres.of(grid)
-  regions = Regions.of(land)
+  regions = Regions.of(strips)
   groups = regions.strips_by_label().entry_list()
   var all = List<Mass>()
   for at, group in groups {

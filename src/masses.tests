@@ -53,7 +53,7 @@ test "all the masses together have the planet's share of land" (
   size: SketchSize,
 ) {
   planet = Planet.new(seed, land, Grid { rows: size })
-  expect Masses.of(Strips.of(planet)).share_after(0) == planet.land
+  expect Masses.of(Strips.of(planet)).share_after(0) == planet.land_reached
 }
 
 test "a mass's position is the centre of the cell that the slow model picks" (

@@ -8,7 +8,7 @@ import ./terrain { Terrain }
 
 pub type Planet {
   pub readonly grid: Grid,
-  pub readonly land: Share,  // what was reached, which may differ from what was asked for
+  pub readonly land_reached: Share,
   relief: Relief,
   sea_level: Size,     // the lowest height that's land
   floors: List<Size>,  // the lowest height of each Terrain
@@ -18,8 +18,9 @@ pub type Planet {
     if @grid.has(cell) { known_height(@relief, @grid, cell) is not none }
   }
 
-  // `land` is the share of the surface that's at or above the sea level, to the nearest millionth.
-  claim 2 * share_error(@grid, area_reaching(@relief, @grid, @sea_level), @land)
+  // The land reached is the share of the surface at or above the sea level, to the nearest
+  // millionth.
+  claim 2 * share_error(@grid, area_reaching(@relief, @grid, @sea_level), @land_reached)
     <= @grid.total_area()
 
 pub spec fn Planet.is_land(self, cell: Cell) -> Bool { reaches(@relief, @grid, cell, @sea_level) }
@@ -36,35 +37,36 @@ pub proof fn same_area_as_land(planet: Planet, counts: fn(Cell) -> Bool) {
   survey.same_area_as_reaching(planet.relief, planet.grid, planet.sea_level, counts)
 }
 
-pub fn Planet.new(seed: u64, land: Share, grid: Grid) -> Planet {
+// `requested` is the share of the surface that should be land.
+pub fn Planet.new(seed: u64, requested: Share, grid: Grid) -> Planet {
   // The ground depends on the seed alone.
   claim result.grid == grid and identical(result.relief, Relief.new(seed))
 
   // No sea level comes nearer to the request.
   claim every level in 0..=height_count {
-    share_error(grid, result.land_area(), land)
-      <= share_error(grid, area_reaching(result.relief, grid, level), land)
+    share_error(grid, result.land_area(), requested)
+      <= share_error(grid, area_reaching(result.relief, grid, level), requested)
   }
 
   // Every higher one is further from it, so a tie goes to the one with less land.
   claim every level in result.sea_level + 1..=height_count {
-    share_error(grid, result.land_area(), land)
-      < share_error(grid, area_reaching(result.relief, grid, level), land)
+    share_error(grid, result.land_area(), requested)
+      < share_error(grid, area_reaching(result.relief, grid, level), requested)
   }
 
   // This lets a proof compare two requests on the same survey.
-  claim result.sea_level == Survey.of(Relief.new(seed), grid).level_for(to_fine(land))
+  claim result.sea_level == Survey.of(Relief.new(seed), grid).level_for(to_fine(requested))
 
   relief = Relief.new(seed)
   survey = Survey.of(relief, grid)
-  floors = Terrain.all.map(terrain => survey.level_for(terrain.share_from_top(land)))
-  sea_level = survey.level_for(to_fine(land))
+  floors = Terrain.all.map(terrain => survey.level_for(terrain.share_from_top(requested)))
+  sea_level = survey.level_for(to_fine(requested))
   prove every level in 0..=height_count {
-    fine_share_error(survey.areas, level, to_fine(land))
-      == fine_per_millionth * share_error(grid, area_reaching(relief, grid, level), land)
+    fine_share_error(survey.areas, level, to_fine(requested))
+      == fine_per_millionth * share_error(grid, area_reaching(relief, grid, level), requested)
   }
 
-  Planet { grid, land: survey.share_above(sea_level), relief, sea_level, floors }
+  Planet { grid, land_reached: survey.share_above(sea_level), relief, sea_level, floors }
 }
 
 pub proof fn more_land_keeps_each_cell(

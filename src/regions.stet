@@ -25,16 +25,16 @@ pub type Regions { pub readonly strips: Strips, labels: List<Label> }
   }
 
 // There's a walk between the strips that have these indexes.
-spec fn are_linked(land: Strips, a: Int, b: Int) -> Bool {
-  0 <= a < land.all.size
-    and 0 <= b < land.all.size
-    and can_walk(land, land.all[a].first_cell(), land.all[b].first_cell())
+spec fn are_linked(strips: Strips, a: Int, b: Int) -> Bool {
+  0 <= a < strips.all.size
+    and 0 <= b < strips.all.size
+    and can_walk(strips, strips.all[a].first_cell(), strips.all[b].first_cell())
 }
 
 // Strip b is to the west, north or south of strip a's first cell.
-spec fn touches(land: Strips, a: Int, b: Int) -> Bool {
-  0 <= a < land.all.size and 0 <= b < land.all.size and any side in 0..3 {
-    land.all[b].has(west_north_and_south(land.grid, land.all[a].first_cell())[side])
+spec fn touches(strips: Strips, a: Int, b: Int) -> Bool {
+  0 <= a < strips.all.size and 0 <= b < strips.all.size and any side in 0..3 {
+    strips.all[b].has(west_north_and_south(strips.grid, strips.all[a].first_cell())[side])
   }
 }
 
@@ -110,26 +110,26 @@ pub proof fn regions_are_what_walking_reaches(regions: Regions, from: Cell, to: 
   require regions.strips.has(from) and regions.strips.has(to)
   claim (regions.label_at(from) == regions.label_at(to)) == can_walk(regions.strips, from, to)
 
-  spec land = regions.strips
+  spec strips = regions.strips
 
   // No step changes the label, so no walk does.
   prove every a: Cell {
     every b: Cell {
-      if is_step(land, a, b) { regions.label_at(a) == regions.label_at(b) }
+      if is_step(strips, a, b) { regions.label_at(a) == regions.label_at(b) }
     }
   } by {
     step_keeps_label(regions, a, b)
   }
 
-  walks.walk_keeps(land, from, to, cell => regions.label_at(cell) else 0)
+  walks.walk_keeps(strips, from, to, cell => regions.label_at(cell) else 0)
 
   // With one label, there's a walk by way of the first cells of the two strips.
-  if land.index_at(from) is some(a) and land.index_at(to) is some(b) {
-    walks.can_walk_along_a_strip(land, a, from)
-    walks.can_walk_along_a_strip(land, b, to)
-    walks.can_walk_back(land, land.all[a].first_cell(), from)
-    walks.can_walk_on(land, from, land.all[a].first_cell(), land.all[b].first_cell())
-    walks.can_walk_on(land, from, land.all[b].first_cell(), to)
+  if strips.index_at(from) is some(a) and strips.index_at(to) is some(b) {
+    walks.can_walk_along_a_strip(strips, a, from)
+    walks.can_walk_along_a_strip(strips, b, to)
+    walks.can_walk_back(strips, strips.all[a].first_cell(), from)
+    walks.can_walk_on(strips, from, strips.all[a].first_cell(), strips.all[b].first_cell())
+    walks.can_walk_on(strips, from, strips.all[b].first_cell(), to)
   }
 }
 

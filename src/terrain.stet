@@ -27,9 +27,14 @@ claim every terrain: Terrain {
   if terrain.is_land { terrain.color.blue < rival } else { terrain.color.blue > rival }
 }
 
-// Returns the share of the whole surface that should be in this band or a higher one.
-pub fn Terrain.share_from_top(self, land: Share) -> FineShare {
-  if @is_land { percent_of(land, @reach) } else { to_fine(land) + percent_of(whole - land, @reach) }
+// Returns the share of the whole surface that should be in this band or a higher one, given the
+// share of land that's requested.
+pub fn Terrain.share_from_top(self, requested: Share) -> FineShare {
+  if @is_land {
+    percent_of(requested, @reach)
+  } else {
+    to_fine(requested) + percent_of(whole - requested, @reach)
+  }
 }
 
 expect Terrain.beach.share_from_top(300_000) == 30_000_000
