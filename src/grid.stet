@@ -1,5 +1,6 @@
 // The equirectangular grid, which divides the sphere into one cell for each pixel of the map.
-part proofs/grid
+// This file has the cells' coordinates, and areas.stet has their areas.
+part areas, proofs/grid
 
 import ./sphere { Latitude, Longitude, Position, full_turn, half_turn, microdegree, quarter_turn }
 
@@ -70,83 +71,6 @@ pub fn Grid.centre_of(self, cell: Cell) -> Position {
   claim @cell_at(result) == cell
 
   Position { latitude: @latitude_of(cell.row), longitude: @longitude_of(cell.column) }
-}
-
-// Returns the surface area of each cell in a row, in a unit that depends on the grid. It's rounded
-// up so that every cell counts, and the unit keeps the total of the largest grid within an Int.
-pub fn Grid.cell_area(self, row: Int) -> Size {
-  require 0 <= row < @rows
-
-  area = sphere.direction(@latitude_of(row)).x * F64(1 << 34) / F64(@rows)
-  area.ceil().to_int(1, 1 << 34) else panic("no row is centred on a pole")
-}
-
-pub fn Grid.surface_area(self) -> Int {
-  claim result == @total_area() and result > 0
-
-  var area = 0
-  for row in 0..@rows {
-    proof area_of_a_span(self, row, 2 * @rows, 0, 2 * @rows, _ => true)
-    area += @cell_area(row) * @columns()
-  }
-
-  area
-}
-
-// This is for claims, whose sums need a value even from a call that panics. That value is none.
-pub fn Grid.known_area(self, row: Int) -> Size? { @cell_area(row) }
-
-// The area of the cells that count, among the first `columns` of a row.
-pub spec fn Grid.area_in_row(self, row: Int, columns: Int, counts: fn(Cell) -> Bool) -> Int {
-  if not (0 <= row < @rows and 0 < columns <= 2 * @rows) { return 0 }
-
-  area = if counts(Cell { column: columns - 1, row }) { @known_area(row) else 0 } else { 0 }
-  @area_in_row(row, columns - 1, counts) + area
-}
-
-// The area of the cells that count, in the first `rows` rows.
-pub spec fn Grid.area_in_rows(self, rows: Int, counts: fn(Cell) -> Bool) -> Int {
-  if rows <= 0 { return 0 }
-  @area_in_rows(rows - 1, counts) + @area_in_row(rows - 1, 2 * @rows, counts)
-}
-
-// The area of all the cells that count.
-pub spec fn Grid.area_where(self, counts: fn(Cell) -> Bool) -> Int { @area_in_rows(@rows, counts) }
-
-pub spec fn Grid.total_area(self) -> Int { @area_where(_ => true) }
-
-// Two tests that agree on every cell give the same area.
-pub proof fn same_cells_same_area(grid: Grid, a: fn(Cell) -> Bool, b: fn(Cell) -> Bool) {
-  require every cell: Cell {
-    if grid.has(cell) { a(cell) == b(cell) }
-  }
-
-  claim grid.area_where(a) == grid.area_where(b)
-
-  same_in_rows(grid, grid.rows, a, b)
-}
-
-proof fn same_in_rows(grid: Grid, rows: Int, a: fn(Cell) -> Bool, b: fn(Cell) -> Bool) {
-  require every cell: Cell {
-    if grid.has(cell) { a(cell) == b(cell) }
-  }
-
-  claim grid.area_in_rows(rows, a) == grid.area_in_rows(rows, b)
-
-  if rows > 0 {
-    same_in_rows(grid, rows - 1, a, b)
-    same_in_row(grid, rows - 1, 2 * grid.rows, a, b)
-  }
-}
-
-proof fn same_in_row(grid: Grid, row: Int, columns: Int, a: fn(Cell) -> Bool, b: fn(Cell) -> Bool) {
-  require every cell: Cell {
-    if grid.has(cell) { a(cell) == b(cell) }
-  }
-
-  claim grid.area_in_row(row, columns, a) == grid.area_in_row(row, columns, b)
-
-  if columns > 0 { same_in_row(grid, row, columns - 1, a, b) }
 }
 
 pub proof fn column_survives_round_trip(grid: Grid, column: Int) {

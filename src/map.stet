@@ -42,7 +42,7 @@ pub proof fn map_shows_the_planets_land(planet: Planet) {
 // The planet's land fraction is the share of the map that's land, to the nearest millionth.
 pub proof fn map_has_the_reported_land(planet: Planet) {
   claim 2 * share_error(planet.grid, land_shown(planet), planet.land_reached)
-    <= planet.grid.total_area()
+    <= planet.grid.spec_surface_area()
 
   map_shows_the_planets_land(planet)
 }

@@ -33,7 +33,7 @@ pub data Mass { label: Label, area: Int, share: Share, position: Position }
 
 // Mass number 1 is the first in `all`.
 pub type Masses { regions: Regions, surface: Int, pub readonly all: List<Mass> }
-  claim @surface == @regions.strips.grid.total_area() and @surface > 0
+  claim @surface == @regions.strips.grid.spec_surface_area() and @surface > 0
   claim every mass in @all { is_measured(mass, @regions) }
   claim every cell: Cell {
     if @regions.strips.has(cell) {
@@ -53,7 +53,7 @@ pub data Listing { masses: Masses, count: Int }
 spec fn is_measured(mass: Mass, regions: Regions) -> Bool {
   grid = regions.strips.grid
   mass.area == grid.area_where(cell => regions.label_at(cell) == mass.label)
-    and 2 * share_error(grid, mass.area, mass.share) <= grid.total_area()
+    and 2 * share_error(grid, mass.area, mass.share) <= grid.spec_surface_area()
     and regions.label_at(grid.cell_at(mass.position)) == mass.label
 }
 

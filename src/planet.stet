@@ -21,7 +21,7 @@ pub type Planet {
   // The land reached is the share of the surface at or above the sea level, to the nearest
   // millionth.
   claim 2 * share_error(@grid, area_reaching(@relief, @grid, @sea_level), @land_reached)
-    <= @grid.total_area()
+    <= @grid.spec_surface_area()
 
 pub spec fn Planet.is_land(self, cell: Cell) -> Bool { reaches(@relief, @grid, cell, @sea_level) }
 

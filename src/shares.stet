@@ -29,7 +29,7 @@ pub fn share_of(area: Int, surface: Int) -> Share {
 // How far an area is from a Share of the grid's surface. It's an area times `whole`, so an error of
 // one millionth is as large as the surface.
 pub spec fn share_error(grid: Grid, area: Int, share: Int) -> Int {
-  (area * whole - grid.total_area() * share).abs()
+  (area * whole - grid.spec_surface_area() * share).abs()
 }
 
 expect to_fine(whole) == fine_whole

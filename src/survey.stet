@@ -43,7 +43,7 @@ pub fn Survey.of(relief: Relief, grid: Grid) -> Survey {
   }
 
   // Each cell is counted once, with its own area and at its own height.
-  claim result.areas.sum() == grid.total_area()
+  claim result.areas.sum() == grid.spec_surface_area()
   claim every level in 0..=height_count {
     result.areas[level..].sum() == area_reaching(relief, grid, level)
   }

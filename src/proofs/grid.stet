@@ -1,6 +1,40 @@
 // Lemmas about adding up the areas of cells.
 part of grid
 
+// Two tests that agree on every cell give the same area.
+pub proof fn same_cells_same_area(grid: Grid, a: fn(Cell) -> Bool, b: fn(Cell) -> Bool) {
+  require every cell: Cell {
+    if grid.has(cell) { a(cell) == b(cell) }
+  }
+
+  claim grid.area_where(a) == grid.area_where(b)
+
+  same_in_rows(grid, grid.rows, a, b)
+}
+
+proof fn same_in_rows(grid: Grid, rows: Int, a: fn(Cell) -> Bool, b: fn(Cell) -> Bool) {
+  require every cell: Cell {
+    if grid.has(cell) { a(cell) == b(cell) }
+  }
+
+  claim grid.area_in_rows(rows, a) == grid.area_in_rows(rows, b)
+
+  if rows > 0 {
+    same_in_rows(grid, rows - 1, a, b)
+    same_in_row(grid, rows - 1, 2 * grid.rows, a, b)
+  }
+}
+
+proof fn same_in_row(grid: Grid, row: Int, columns: Int, a: fn(Cell) -> Bool, b: fn(Cell) -> Bool) {
+  require every cell: Cell {
+    if grid.has(cell) { a(cell) == b(cell) }
+  }
+
+  claim grid.area_in_row(row, columns, a) == grid.area_in_row(row, columns, b)
+
+  if columns > 0 { same_in_row(grid, row, columns - 1, a, b) }
+}
+
 // If the cells that count are split in two, so is their area.
 pub proof fn areas_add_up(
   grid: Grid,
