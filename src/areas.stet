@@ -15,7 +15,7 @@ pub fn Grid.surface_area(self) -> Int {
 
   var area = 0
   for row in 0..@rows {
-    proof area_of_a_span(self, row, 2 * @rows, 0, 2 * @rows, _ => true)
+    proof area_of_a_span(self, row, @columns(), 0, @columns(), _ => true)
     area += @cell_area(row) * @columns()
   }
 
@@ -27,7 +27,7 @@ pub fn Grid.known_area(self, row: Int) -> Size? { @cell_area(row) }
 
 // The area of the cells that count, among the first `columns` of a row.
 pub spec fn Grid.area_in_row(self, row: Int, columns: Int, counts: fn(Cell) -> Bool) -> Int {
-  if not (0 <= row < @rows and 0 < columns <= 2 * @rows) { return 0 }
+  if not (0 <= row < @rows and 0 < columns <= @columns()) { return 0 }
 
   area = if counts(Cell { column: columns - 1, row }) { @known_area(row) else 0 } else { 0 }
   @area_in_row(row, columns - 1, counts) + area
@@ -36,7 +36,7 @@ pub spec fn Grid.area_in_row(self, row: Int, columns: Int, counts: fn(Cell) -> B
 // The area of the cells that count, in the first `rows` rows.
 pub spec fn Grid.area_in_rows(self, rows: Int, counts: fn(Cell) -> Bool) -> Int {
   if rows <= 0 { return 0 }
-  @area_in_rows(rows - 1, counts) + @area_in_row(rows - 1, 2 * @rows, counts)
+  @area_in_rows(rows - 1, counts) + @area_in_row(rows - 1, @columns(), counts)
 }
 
 // The area of all the cells that count.

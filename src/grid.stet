@@ -14,7 +14,12 @@ pub type ImageSize = Int where 1 <= it <= max_size
 pub data Grid { rows: ImageSize }
 pub data Cell { column: Int, row: Int }
 
-pub fn Grid.columns(self) -> Int { 2 * @rows }
+pub fn Grid.columns(self) -> Int {
+  // A cell spans as many degrees across as down. The other claims rely on this count.
+  claim result * half_turn == @rows * full_turn
+
+  2 * @rows
+}
 
 pub fn Grid.has(self, cell: Cell) -> Bool {
   0 <= cell.column < @columns() and 0 <= cell.row < @rows

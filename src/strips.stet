@@ -41,7 +41,7 @@ pub type Strips { pub readonly grid: Grid, pub readonly all: List<Strip> }
   claim are_in_order(@all)
 
 pub spec fn Strip.fits(self, grid: Grid) -> Bool {
-  0 <= @row < grid.rows and 0 <= @start < @end <= 2 * grid.rows
+  0 <= @row < grid.rows and 0 <= @start < @end <= grid.columns()
 }
 
 pub spec fn are_in_order(strips: [Strip]) -> Bool {

@@ -6,7 +6,7 @@ import ./strips { Strips }
 pub spec fn share_a_side(grid: Grid, a: Cell, b: Cell) -> Bool {
   across = (a.column - b.column).abs()
   down = (a.row - b.row).abs()
-  (across == 0 and down == 1) or (down == 0 and (across == 1 or across == 2 * grid.rows - 1))
+  (across == 0 and down == 1) or (down == 0 and (across == 1 or across == grid.columns() - 1))
 }
 
 pub spec fn is_step(strips: Strips, a: Cell, b: Cell) -> Bool {

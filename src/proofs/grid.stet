@@ -21,7 +21,7 @@ proof fn same_in_rows(grid: Grid, rows: Int, a: fn(Cell) -> Bool, b: fn(Cell) ->
 
   if rows > 0 {
     same_in_rows(grid, rows - 1, a, b)
-    same_in_row(grid, rows - 1, 2 * grid.rows, a, b)
+    same_in_row(grid, rows - 1, grid.columns(), a, b)
   }
 }
 
@@ -51,7 +51,7 @@ pub proof fn areas_add_up(
 
   if rows > 0 {
     areas_add_up(grid, rows - 1, a, b, both)
-    add_up_in_row(grid, rows - 1, 2 * grid.rows, a, b, both)
+    add_up_in_row(grid, rows - 1, grid.columns(), a, b, both)
   }
 }
 
@@ -82,7 +82,7 @@ pub proof fn area_of_a_span(
   end: Int,
   counts: fn(Cell) -> Bool,
 ) {
-  require 0 <= row < grid.rows and 0 <= columns <= 2 * grid.rows and 0 <= start <= end
+  require 0 <= row < grid.rows and 0 <= columns <= grid.columns() and 0 <= start <= end
   require every column in 0..columns { counts(Cell { column, row }) == (start <= column < end) }
   claim grid.area_in_row(row, columns, counts)
     == (grid.known_area(row) else 0) * (min(end, columns) - min(start, columns))

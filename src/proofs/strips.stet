@@ -41,7 +41,14 @@ proof fn area_of_a_strip(grid: Grid, rows: Int, strip: Strip) {
   if rows > 0 {
     area_of_a_strip(grid, rows - 1, strip)
     if strip.row == rows - 1 {
-      area_of_a_span(grid, rows - 1, 2 * grid.rows, strip.start, strip.end, cell => strip.has(cell))
+      area_of_a_span(
+        grid,
+        rows - 1,
+        grid.columns(),
+        strip.start,
+        strip.end,
+        cell => strip.has(cell),
+      )
     }
   }
 }
