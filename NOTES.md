@@ -26,8 +26,8 @@
 ## Other rules
 
 ### Options
-- The size stops at 90,000,000 because a column would then be under two microdegrees wide, and rule
-  4 could break. A huge size gets no warning.
+- The size is at most 90,000,000. Beyond that a column is under two microdegrees wide, and rule 4
+  could break. A huge size gets no warning.
 - A number that's rounded gives exactly the files of the rounded value. 180° E is the same as 180° W,
   which is what the legend calls it.
 - A wrong option prints nothing on standard output. `--face` with `--lat` or `--lon` is wrong, even
@@ -50,8 +50,8 @@
   globe pixel is rounded to a trillionth of a degree first.
 - With `--lat 90` or `--lat -90` and an odd size, the globe's middle pixel is the pole itself.
   Whatever `--lon` is, it shows the pixel of the map's outermost row that's just east of longitude 0.
-- "Map centre" is in the legend only with `--centre`, even if that's 0. A half microdegree in it goes
-  away from 0.
+- "Map centre" is in the legend only with `--centre`, even if that's 0. It's rounded to a
+  microdegree, and a half goes away from 0.
 
 ### Land masses
 - Masses are numbered by their rounded shares, and equal ones by their first pixels in reading
